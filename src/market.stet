@@ -1,0 +1,49 @@
+// A country that the kettle is sold in, and what it asks for.
+import ./amounts { Volume }
+import ./catalog { ByKind, Kind }
+
+// The names of the parts that a market accepts, or of the languages that it requires. It's none
+// while it's blank. An empty list is an answer: no listed part will do, or no language is needed.
+pub type Requirement = List<Text>?
+
+pub type BuildNumber = Int where it >= 1
+
+pub data Market {
+  name: Text,
+  build: BuildNumber,
+  volume: Volume? = none,
+  requirements: ByKind<Requirement> = ByKind {
+    plug: none,
+    heater: none,
+    label: none,
+    language: none,
+  },
+}
+
+pub fn Market.is_blank(self, kind: Kind) -> Bool { @requirements.at(kind) is none }
+
+// Whether the market accepts this part, or requires this language.
+pub fn Market.lists(self, kind: Kind, part: Str) -> Bool {
+  @requirements.at(kind) is some(names) and names.any(name => name == part)
+}
+
+// Ticks a part, or takes its tick away. Without its last tick a requirement is blank again, since
+// "none" is an answer that somebody has to give on purpose.
+pub fn Market.toggle(edit self, kind: Kind, part: Str) {
+  var names: List<Text> = @requirements.at(kind) else []
+  if @lists(kind, part) { names.retain(name => name != part) } else { names.push(part) }
+  @requirements.at(kind) = if names.is_empty() { none } else { names }
+}
+
+test "a requirement is blank until its first tick, and after its last" {
+  var market = Market { name: "Chile", build: 1 }
+  kind = each(Kind.all)
+  expect market.is_blank(kind) and not market.lists(kind, "A")
+  market.toggle(kind, "A")
+  market.toggle(kind, "B")
+  expect Kind.all.filter(other => market.lists(other, "A")) == [kind]
+  market.toggle(kind, "A")
+  expect market.lists(kind, "B") and not market.lists(kind, "A")
+  market.toggle(kind, "B")
+  expect market.is_blank(kind)
+}
