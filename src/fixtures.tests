@@ -1,0 +1,89 @@
+// Markets and catalogs for the tests of several modules.
+import ./amounts { Price, Yuan }
+import ./catalog { Catalog, Kind, Part }
+import ./market { Market }
+import ./sample
+
+pub fn countries(names: Str) -> List<Market> {
+  names.words().map(name => {
+    copy (sample.markets.first_where(market => market.name == name) else panic("not in the sample"))
+  })
+}
+
+// Generated plans have three parts of each kind and tiny figures, so that ties are common.
+pub type Small = Int where 0 <= it <= 7
+
+// Each tick is a mask of the parts of one kind.
+pub data DrawnMarket { ticks: [Small; 4], volume: Small, build: Small }
+pub data DrawnCatalog { prices: [Small; 12], setup_cost: Small }
+pub type DrawnMarkets = List<DrawnMarket> where 1 <= it.size <= 6
+
+pub const part_names: List<Text> = ["a", "b", "c"]
+
+pub fn catalog_from(drawn: DrawnCatalog) -> Catalog {
+  var catalog = Catalog { setup_cost: Price.of(Yuan.units(drawn.setup_cost * 4)) }
+  for row, kind in Kind.all {
+    for column, name in part_names {
+      price = Price.of(Yuan.units(drawn.prices[row * 3 + column]))
+      catalog.parts.at(kind).push(Part { name, price })
+    }
+  }
+
+  catalog
+}
+
+// A set bit leaves a part out, so that the small numbers that are drawn most often can share.
+pub fn markets_from(drawn: [DrawnMarket]) -> List<Market> {
+  var markets = List<Market>()
+  for index, one in drawn {
+    var market = Market { name: "m{index}", build: one.build + 1, volume: one.volume }
+    for row, kind in Kind.all {
+      for bit, name in part_names {
+        if ((one.ticks[row] >> bit) & 1) == 0 { market.toggle(kind, name) }
+      }
+    }
+
+    markets.push(market)
+  }
+
+  markets
+}
+
+// A plain model: prices every kettle that could be made, and returns the lowest total of those that
+// every market could sell.
+pub fn lowest_total(catalog: Catalog, markets: [Market]) -> Int? {
+  var totals = List<Int>()
+  for plug in catalog.parts.plug {
+    for heater in catalog.parts.heater {
+      for label in catalog.parts.label {
+        for manual in subsets(catalog.parts.language) {
+          if not markets.all(market => can_sell(market, plug, heater, label, manual)) { continue }
+          var total = (try catalog.setup_cost).units
+          for market in markets {
+            for part in manual + [plug, heater, label] {
+              total += (try part.price).units * (try market.volume)
+            }
+          }
+
+          totals.push(total)
+        }
+      }
+    }
+  }
+
+  totals.min()
+}
+
+fn subsets(parts: [Part]) -> List<List<Part>> {
+  var found: List<List<Part>> = [[]]
+  for part in parts { found += found.map(subset => subset + [part]) }
+  found
+}
+
+fn can_sell(market: Market, plug: Part, heater: Part, label: Part, manual: [Part]) -> Bool {
+  needs = market.requirements
+  (needs.plug else return false).has(plug.name)
+    and (needs.heater else return false).has(heater.name)
+    and (needs.label else return false).has(label.name)
+    and (needs.language else return false).all(name => manual.any(page => page.name == name))
+}

@@ -1,0 +1,147 @@
+// Chooses the one kettle that a group of markets can share, and works out what it costs.
+import ./amounts { Cost, Price, Volume, Yuan }
+import ./catalog { Catalog, Kind, Part }
+import ./market { Market, Requirement }
+
+pub data Choice { name: Text, price: Price }
+pub data Order { market: Text, volume: Volume }
+
+// Everything that the factory needs to know about a build. It has no room for a blank.
+pub data Specification {
+  orders: List<Order>,
+  plug: Choice,
+  heater: Choice,
+  label: Choice,
+  languages: List<Choice>,
+  setup_cost: Price,
+}
+
+pub spec fn is_listed(requirement: Requirement, name: Text) -> Bool {
+  requirement is some(names) and names.has(name)
+}
+
+// The market accepts the kettle's parts, and finds each of its languages in the manual.
+pub spec fn suits(kettle: Specification, market: Market) -> Bool {
+  is_listed(market.requirements.plug, kettle.plug.name)
+    and is_listed(market.requirements.heater, kettle.heater.name)
+    and is_listed(market.requirements.label, kettle.label.name)
+    and market.requirements.language is some(required)
+    and every name in required { kettle.languages.any(language => language.name == name) }
+}
+
+pub spec fn has_blank(market: Market) -> Bool {
+  market.volume is none
+    or market.requirements.plug is none
+    or market.requirements.heater is none
+    or market.requirements.label is none
+    or market.requirements.language is none
+}
+
+// Returns none if the markets conflict, or if anything that matters to them is unknown.
+pub fn specify(catalog: Catalog, markets: [Market]) -> Specification? {
+  claim if result is some(kettle) {
+    every market in markets { suits(kettle, market) }
+  }
+
+  claim if any market in markets { has_blank(market) } { result is none }
+  claim if result is some(kettle) { catalog.setup_cost == kettle.setup_cost }
+
+  Specification {
+    plug: try cheapest_common(catalog, markets, :plug),
+    heater: try cheapest_common(catalog, markets, :heater),
+    label: try cheapest_common(catalog, markets, :label),
+    languages: try manual(catalog, markets),
+    orders: try orders(markets),
+    setup_cost: try catalog.setup_cost,
+  }
+}
+
+pub fn is_common(markets: [Market], kind: Kind, part: Part) -> Bool {
+  claim result == every market in markets { is_listed(market.requirements.at(kind), part.name) }
+
+  markets.all(market => market.lists(kind, part.name))
+}
+
+// A tie goes to the part that's listed first. A common part with no price might be the cheapest, so
+// then there's no answer.
+pub fn cheapest_common(catalog: Catalog, markets: [Market], kind: Kind) -> Choice? {
+  claim if result is some(chosen) {
+    any part in catalog.parts.at(kind) {
+      part.name == chosen.name and part.price == chosen.price and is_common(markets, kind, part)
+    }
+  }
+
+  claim if result is some(chosen) {
+    every part in catalog.parts.at(kind) {
+      if is_common(markets, kind, part) { part.price is some(price) and chosen.price <= price }
+    }
+  }
+
+  claim if result is none {
+    (every part in catalog.parts.at(kind) { not is_common(markets, kind, part) })
+      or any part in catalog.parts.at(kind) {
+        is_common(markets, kind, part) and part.price is none
+      }
+  }
+
+  var cheapest: Choice? = none
+  for part in catalog.parts.at(kind) {
+    if not is_common(markets, kind, part) { continue }
+    price = try part.price
+    if cheapest is some(best) and best.price <= price { continue }
+    cheapest = Choice { name: part.name, price }
+  }
+
+  cheapest
+}
+
+fn manual(catalog: Catalog, markets: [Market]) -> List<Choice>? {
+  var languages = List<Choice>()
+  for market in markets {
+    for name in try market.requirements.language {
+      if languages.any(language => language.name == name) { continue }
+      languages.push(Choice { name, price: try catalog.price_of(:language, name) })
+    }
+  }
+
+  // The order in which they were ticked mustn't make two specifications differ.
+  languages.sort_by(language => language.name[..])
+  languages
+}
+
+fn orders(markets: [Market]) -> List<Order>? {
+  var found = List<Order>()
+  for market in markets {
+    found.push(Order { market: market.name, volume: try market.volume })
+  }
+
+  found
+}
+
+pub fn Specification.choices(self, kind: Kind) -> List<Choice> {
+  match kind {
+    :plug => [@plug]
+    :heater => [@heater]
+    :label => [@label]
+    :language => @languages
+  }
+}
+
+pub fn Specification.volume(self) -> Int { @orders.sum(order => order.volume) }
+
+pub fn Specification.unit_cost(self) -> Yuan {
+  @plug.price + @heater.price + @label.price + @languages.sum(language => language.price)
+}
+
+// What a build costs, in arithmetic that has no limits.
+pub spec fn exact_cost(kettle: Specification) -> Int {
+  parts = kettle.plug.price.units + kettle.heater.price.units + kettle.label.price.units
+  pages = kettle.languages.sum(language => language.price.units)
+  kettle.setup_cost.units + (parts + pages) * kettle.orders.sum(order => order.volume)
+}
+
+pub fn Specification.total_cost(self) -> Cost {
+  claim result == exact_cost(self)
+
+  i128(@volume()) * @unit_cost().units + @setup_cost.units
+}
