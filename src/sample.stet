@@ -26,6 +26,8 @@ pub const markets: List<Market> = [
   row(9, "Mexico", 30_000, "A B", "120V", "", "es"),
 ]
 
+pub const next_build = 10
+
 fn priced(parts: [(Str, Price)]) -> List<Part> {
   parts.map(((name, price)) => Part { name, price })
 }

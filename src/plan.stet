@@ -1,0 +1,134 @@
+// Everything that staff enter, and the changes that they can make to it.
+import unicode
+import ./amounts { Price, Volume }
+import ./catalog { Catalog, Kind, Part }
+import ./market { BuildNumber, Market }
+import ./sample
+
+// A build exists for as long as some market has its number.
+pub type Plan {
+  pub readonly catalog: Catalog = Catalog {},
+  pub readonly markets: List<Market> = [],
+  // Numbers aren't used again, since an old one may be on a printed specification.
+  next_build: BuildNumber = 1,
+}
+
+pub type Refusal = invalid_name | name_taken(Text) | part_in_use(market: Text)
+
+pub fn Refusal.message(self) -> Text {
+  match self {
+    :invalid_name => "A name can't be blank, or have control characters."
+    :name_taken(name) => "The name {name} is already used."
+    :part_in_use(market) => "{market} has it ticked, so it can't be removed."
+  }
+}
+
+pub fn Plan.new() -> Plan { Plan {} }
+
+pub fn Plan.sample() -> Plan {
+  Plan { catalog: sample.prices, markets: sample.markets, next_build: sample.next_build }
+}
+
+fn valid_name(typed: Str, others: [Text]) -> Text {
+  name = unicode.trim(typed)
+  if name.is_empty() or name.chars.any(char => char.is_unsafe_to_print()) {
+    fail Refusal.invalid_name
+  }
+
+  key = unicode.name_key(name)
+  if others.first_where(other => unicode.name_key(other) == key) is some(taken) {
+    fail Refusal.name_taken(taken)
+  }
+
+  name
+}
+
+fn Plan.new_build(edit self) -> BuildNumber { replace(edit @next_build, @next_build + 1) }
+
+// The market starts blank, in a build of its own.
+pub fn Plan.add_market(edit self, typed: Str) {
+  name = valid_name(typed, @markets.map(market => market.name))
+  build = @new_build()
+  @markets.push(Market { name, build })
+}
+
+pub fn Plan.rename_market(edit self, index: Size, typed: Str) {
+  var others = @markets.map(market => market.name)
+  others.remove(index)
+  @markets[index].name = valid_name(typed, others)
+}
+
+pub fn Plan.remove_market(edit self, index: Size) { @markets.remove(index) }
+
+pub fn Plan.set_volume(edit self, index: Size, volume: Volume?) { @markets[index].volume = volume }
+
+pub fn Plan.toggle(edit self, index: Size, kind: Kind, part: Size) {
+  @markets[index].toggle(kind, @catalog.parts.at(kind)[part].name)
+}
+
+pub fn Plan.set_blank(edit self, index: Size, kind: Kind) {
+  @markets[index].requirements.at(kind) = none
+}
+
+// Records that the market accepts no listed part of this kind, or requires no language.
+pub fn Plan.set_none(edit self, index: Size, kind: Kind) {
+  @markets[index].requirements.at(kind) = []
+}
+
+pub fn Plan.add_part(edit self, kind: Kind, typed: Str) {
+  edit parts = @catalog.parts.at(kind)
+  parts.push(Part { name: valid_name(typed, parts.map(part => part.name)) })
+}
+
+pub fn Plan.rename_part(edit self, kind: Kind, index: Size, typed: Str) {
+  edit parts = @catalog.parts.at(kind)
+  var others = parts.map(part => part.name)
+  others.remove(index)
+  new_name = valid_name(typed, others)
+  old_name = replace(edit parts[index].name, new_name)
+  for edit market in @markets {
+    edit names = market.requirements.at(kind) else continue
+    for edit name in names {
+      if name == old_name { name = new_name }
+    }
+  }
+}
+
+// A part that's ticked has to stay, or a market's required language could quietly disappear.
+pub fn Plan.remove_part(edit self, kind: Kind, index: Size) {
+  edit parts = @catalog.parts.at(kind)
+  if @markets.first_where(market => market.lists(kind, parts[index].name)) is some(user) {
+    fail Refusal.part_in_use(user.name)
+  }
+
+  parts.remove(index)
+}
+
+pub fn Plan.set_price(edit self, kind: Kind, index: Size, price: Price?) {
+  @catalog.parts.at(kind)[index].price = price
+}
+
+pub fn Plan.set_setup_cost(edit self, cost: Price?) { @catalog.setup_cost = cost }
+
+pub fn Plan.build_numbers(self) -> List<BuildNumber> {
+  var numbers = List<BuildNumber>()
+  for market in @markets { numbers.push_unique(market.build) }
+  numbers.sorted()
+}
+
+pub fn Plan.markets_in(self, builds: [BuildNumber]) -> List<Market> {
+  claim every market in @markets { result.has(market) == builds.has(market.build) }
+
+  @markets.filter(market => builds.has(market.build))
+}
+
+pub fn Plan.assign(edit self, index: Size, build: BuildNumber) {
+  require build < @next_build
+
+  @markets[index].build = build
+}
+
+pub fn Plan.split_off(edit self, index: Size) {
+  build = @new_build()
+  @assign(index, build)
+}

@@ -1,0 +1,46 @@
+const germany = 0
+const austria = 1
+const france = 2
+
+test "a new market is blank, and has a build of its own" {
+  var plan = Plan.sample()
+  plan.add_market("\u{3000}日本 ")
+  expect plan.markets_in([10]) == [Market { name: "日本", build: 10 }]
+}
+
+test "a name can't be blank or used twice" {
+  var plan = Plan.sample()
+  expect plan.add_market(each(" ", "a\x1b[2J", "a\nb")) fails Refusal.invalid_name
+  expect plan.add_market("GERMANY") fails Refusal.name_taken("Germany")
+  expect plan.rename_market(france, "germany") fails Refusal.name_taken("Germany")
+  expect plan.add_part(:plug, "g") fails Refusal.name_taken("G")
+  expect plan.rename_part(:plug, 0, "g") fails Refusal.name_taken("G")
+  expect plan == Plan.sample()
+
+  plan.rename_market(germany, "GERMANY")
+  plan.add_part(:label, "G")
+}
+
+test "a renamed part keeps its ticks" {
+  var plan = Plan.sample()
+  plan.rename_part(:language, 1, "Deutsch")
+  expect plan.markets[3].requirements.language == ["Deutsch", "fr", "nl"]
+  expect plan.catalog.price_of(:language, "Deutsch") == 0.18
+}
+
+test "a part can be removed only once no market has it ticked" {
+  var plan = Plan.sample()
+  expect plan.remove_part(:language, 3) fails Refusal.part_in_use("Belgium")
+  plan.toggle(3, :language, 3)
+  plan.remove_part(:language, 3)
+  expect plan.catalog.parts.language.map(part => part.name) == ["en", "de", "fr", "es"]
+}
+
+test "a build goes with its last market, and its number isn't used again" {
+  var plan = Plan.sample()
+  plan.split_off(austria)
+  plan.assign(austria, 1)
+  plan.split_off(austria)
+  plan.remove_market(france)
+  expect plan.build_numbers() == [1, 3, 4, 5, 6, 7, 8, 9, 11]
+}
