@@ -1,25 +1,35 @@
 // Everything that staff enter, and the changes that they can make to it.
 import unicode
-import ./amounts { Price, Volume }
+import ./amounts { Cost, Price, Volume }
 import ./catalog { Catalog, Kind, Part }
 import ./market { BuildNumber, Market }
+import ./obstacles
 import ./sample
+import ./specification { Specification, has_blank, specify, suits }
 
 // A build exists for as long as some market has its number.
 pub type Plan {
   pub readonly catalog: Catalog = Catalog {},
   pub readonly markets: List<Market> = [],
+  // What each build was when it was approved. An approval counts only while the build still matches
+  // it, so no edit has to remember to withdraw one.
+  pub readonly approvals: Map<BuildNumber, Specification> = Map(),
   // Numbers aren't used again, since an old one may be on a printed specification.
   next_build: BuildNumber = 1,
 }
 
-pub type Refusal = invalid_name | name_taken(Text) | part_in_use(market: Text)
+pub type Refusal =
+  | invalid_name
+  | name_taken(Text)
+  | part_in_use(market: Text)
+  | blocked(BuildNumber)
 
 pub fn Refusal.message(self) -> Text {
   match self {
     :invalid_name => "A name can't be blank, or have control characters."
     :name_taken(name) => "The name {name} is already used."
     :part_in_use(market) => "{market} has it ticked, so it can't be removed."
+    :blocked(build) => "Build {build} can't be approved while it has a blank or a conflict."
   }
 }
 
@@ -132,3 +142,62 @@ pub fn Plan.split_off(edit self, index: Size) {
   build = @new_build()
   @assign(index, build)
 }
+
+pub table Status | title: Str {
+  approved       | "approved"
+  ready          | "not approved"
+  changed        | "changed since approval"
+  incomplete     | "blocked by a blank"
+  conflict       | "blocked by a conflict"
+}
+
+pub data Build {
+  number: BuildNumber,
+  markets: List<Market>,
+  kettle: Specification?,
+  status: Status,
+}
+
+pub fn Plan.build(self, number: BuildNumber) -> Build {
+  claim every market in @markets {
+    if market.build == number and result.kettle is some(kettle) { suits(kettle, market) }
+  }
+
+  claim every market in @markets {
+    if market.build == number and has_blank(market) { result.status is not :approved }
+  }
+
+  claim (result.status is :approved)
+    == (result.kettle is some(kettle) and @approvals.get(number) == kettle)
+
+  markets = @markets_in([number])
+  kettle = specify(@catalog, markets)
+  status: Status = if kettle is some(current) {
+    match @approvals.get(number) {
+      none => :ready
+      some(approved) => if approved == current { :approved } else { :changed }
+    }
+  } else if obstacles.conflicting_kinds(@catalog, markets).is_empty() {
+    :incomplete
+  } else {
+    :conflict
+  }
+
+  Build { number, markets, kettle, status }
+}
+
+pub fn Plan.builds(self) -> List<Build> { @build_numbers().map(number => @build(number)) }
+
+// The cost of those builds that have a specification.
+pub fn known_cost(builds: [Build]) -> Cost {
+  builds.filter_map(build => build.kettle?.total_cost()).sum()
+}
+
+pub fn Plan.approve(edit self, number: BuildNumber) {
+  claim if any market in @markets { market.build == number and has_blank(market) } { fails }
+  claim if fails { identical(self, old self) }
+
+  @approvals[number] = specify(@catalog, @markets_in([number])) else fail Refusal.blocked(number)
+}
+
+pub fn Plan.withdraw_approval(edit self, number: BuildNumber) { _ = @approvals.swap_remove(number) }

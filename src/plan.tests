@@ -44,3 +44,61 @@ test "a build goes with its last market, and its number isn't used again" {
   plan.remove_market(france)
   expect plan.build_numbers() == [1, 3, 4, 5, 6, 7, 8, 9, 11]
 }
+
+fn with_first_build_approved() -> Plan {
+  var plan = Plan.sample()
+  plan.approve(1)
+  plan
+}
+
+test "an approval can be given and withdrawn" {
+  var plan = with_first_build_approved()
+  expect plan.build(1).status == :approved and plan.build(2).status == :ready
+  plan.withdraw_approval(1)
+  expect plan.build(1).status == :ready
+}
+
+test "every kind of blank ends an approval, and blocks a new one" {
+  var plan = with_first_build_approved()
+  match each(0..5) {
+    0 => plan.set_blank(austria, each(Kind.all))
+    1 => plan.set_volume(austria, none)
+    2 => plan.set_price(:label, 1, none)
+    3 => plan.set_price(:language, 1, none)
+    else => plan.set_setup_cost(none)
+  }
+
+  expect plan.build(1).status == :incomplete
+  expect plan.approve(1) fails Refusal.blocked(1)
+}
+
+test "a conflict ends an approval, and blocks a new one" {
+  var plan = with_first_build_approved()
+  plan.set_none(austria, :plug)
+  expect plan.build(1).status == :conflict
+  expect plan.approve(1) fails Refusal.blocked(1)
+}
+
+test "a change to the specification needs a new approval" {
+  var plan = with_first_build_approved()
+  match each(0..6) {
+    0 => plan.assign(france, 1)
+    1 => plan.remove_market(austria)
+    2 => plan.toggle(austria, :language, 0)
+    3 => plan.set_price(:plug, 0, 3.21)
+    4 => plan.set_setup_cost(1)
+    else => plan.set_volume(germany, 1)
+  }
+
+  expect plan.build(1).status == :changed
+  plan.approve(1)
+  expect plan.build(1).status == :approved
+}
+
+test "a change that leaves the specification alone keeps its approval" {
+  var plan = with_first_build_approved()
+  plan.toggle(austria, :plug, 1)
+  plan.set_price(:plug, 1, none)
+  plan.remove_market(france)
+  expect plan.build(1).status == :approved
+}
