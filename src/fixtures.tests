@@ -2,6 +2,7 @@
 import ./amounts { Price, Yuan }
 import ./catalog { Catalog, Kind, Part }
 import ./market { Market }
+import ./plan { Plan }
 import ./sample
 
 pub fn countries(names: Str) -> List<Market> {
@@ -86,4 +87,31 @@ fn can_sell(market: Market, plug: Part, heater: Part, label: Part, manual: [Part
     and (needs.heater else return false).has(heater.name)
     and (needs.label else return false).has(label.name)
     and (needs.language else return false).all(name => manual.any(page => page.name == name))
+}
+
+pub fn plan_from(prices: DrawnCatalog, drawn: [DrawnMarket]) -> Plan {
+  catalog = catalog_from(prices)
+  var plan = Plan.new()
+  plan.set_setup_cost(catalog.setup_cost)
+  for kind in Kind.all {
+    for index, part in catalog.parts.at(kind) {
+      plan.add_part(kind, part.name)
+      plan.set_price(kind, index, part.price)
+    }
+  }
+
+  for index, market in markets_from(drawn) {
+    plan.add_market(market.name)
+    plan.set_volume(index, market.volume)
+
+    // Most markets keep their own build, and some join the one before.
+    if index > 0 and market.build > 6 { plan.assign(index, plan.markets[index - 1].build) }
+    for kind in Kind.all {
+      for part, name in part_names {
+        if market.lists(kind, name) { plan.toggle(index, kind, part) }
+      }
+    }
+  }
+
+  plan
 }

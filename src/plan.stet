@@ -143,6 +143,14 @@ pub fn Plan.split_off(edit self, index: Size) {
   @assign(index, build)
 }
 
+// The merged build takes the lowest of the numbers.
+pub fn Plan.merge(edit self, builds: [BuildNumber]) {
+  kept = builds.min() else panic("a merger has builds")
+  for edit market in @markets {
+    if builds.has(market.build) { market.build = kept }
+  }
+}
+
 pub table Status | title: Str {
   approved       | "approved"
   ready          | "not approved"
