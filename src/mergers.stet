@@ -28,20 +28,27 @@ fn cost_of_all(kettles: [Specification]) -> Cost {
   total
 }
 
+// The merger compares the plan's own builds with a kettle that suits all of their markets.
+pub spec fn is_true_of(merger: Merger, plan: Plan) -> Bool {
+  merger.apart.size == merger.builds.size
+    and (every index, number in merger.builds { plan.build(number).kettle == merger.apart[index] })
+    and every market in plan.markets {
+      if merger.builds.has(market.build) { specification.suits(merger.together, market) }
+    }
+}
+
 // Returns every pair that's worth merging and some larger groups, with the largest saving first.
 // They're alternatives, so one build can be in several.
 pub fn suggest(plan: Plan) -> List<Merger> {
+  claim every merger in result { is_true_of(merger, plan) }
+
   var found = proposals(plan).filter_map(builds => appraise(plan, builds))
   found.sort_by(merger => -merger.saving())
   found
 }
 
 fn appraise(plan: Plan, builds: [BuildNumber]) -> Merger? {
-  claim if result is some(merger) {
-    every market in plan.markets {
-      if merger.builds.has(market.build) { specification.suits(merger.together, market) }
-    }
-  }
+  claim if result is some(merger) { is_true_of(merger, plan) }
 
   together = try specify(plan.catalog, plan.markets_in(builds))
   var apart = List<Specification>()
@@ -65,7 +72,7 @@ fn proposals(plan: Plan) -> Set<List<BuildNumber>> {
     for other in singles {
       if other.builds == seed.builds { continue }
       saving = saving_of(plan.catalog, seed, other) else continue
-      if saving > 0 { _ = proposed.add((seed.builds + other.builds).sorted()) }
+      if saving > 0 { _ = proposed.add([seed.builds[0], other.builds[0]].sorted()) }
       partners.push((saving, other))
     }
 
