@@ -1,4 +1,5 @@
 // Everything that staff enter, and the changes that they can make to it.
+import json { Json }
 import unicode
 import ./amounts { Cost, Price, Volume }
 import ./catalog { Catalog, Kind, Part }
@@ -17,6 +18,8 @@ pub type Plan {
   // Numbers aren't used again, since an old one may be on a printed specification.
   next_build: BuildNumber = 1,
 }
+
+pub Plan is Json { is_saved = true }
 
 pub type Refusal =
   | invalid_name
@@ -51,6 +54,32 @@ fn valid_name(typed: Str, others: [Text]) -> Text {
   }
 
   name
+}
+
+// A file may have been edited by hand. Returns the first thing in it that no edit here could cause.
+pub fn Plan.find_damage(self) -> Text? {
+  if find_bad_name(@markets.map(market => market.name)) is some(damage) { return damage }
+  for kind in Kind.all {
+    known = @catalog.parts.at(kind).map(part => part.name)
+    if find_bad_name(known) is some(damage) { return damage }
+    for market in @markets {
+      names = market.requirements.at(kind) else continue
+      if names.first_where(name => not known.has(name)) is some(name) {
+        return "{market.name} lists the {kind.name} {name}, which isn't in the catalog."
+      }
+    }
+  }
+
+  stray = try @markets.first_where(market => market.build >= @next_build)
+  "The build of {stray.name} isn't below next_build."
+}
+
+fn find_bad_name(names: [Text]) -> Text? {
+  for index, name in names {
+    _ = valid_name(name, names[..index]) catch refusal { return refusal.message() }
+  }
+
+  none
 }
 
 fn Plan.new_build(edit self) -> BuildNumber { replace(edit @next_build, @next_build + 1) }

@@ -1,0 +1,38 @@
+import system { FakeDisk }
+
+with Fs, Disk, FileInfo, FileControl = FakeDisk.new()
+
+test "a new folder has an empty plan" {
+  _lock = lock("kettle")
+  expect load("kettle") == Plan.new()
+}
+
+test "a plan reads back with its approvals, and a blank stays distinct from none" {
+  var plan = Plan.sample()
+  plan.approve(1)
+  plan.set_none(2, :language)
+  plan.set_blank(3, :language)
+  plan.set_volume(4, none)
+  plan.set_price(:plug, 4, none)
+  save(".", plan)
+  expect load(".") == plan and load(".").build(1).status == :approved
+}
+
+test "a damaged plan is refused, with the reason" {
+  (good, bad, reason) = each(
+    (`"volume": 180000`, `"volume": -1`, "volume"),
+    (`"volume": 180000`, `"volumes": 180000`, "volumes"),
+    (`"price": 3.2000`, `"price": 3.20001`, "price"),
+    (`"name": "nl"`, `"name": "Dutch"`, "Belgium lists the language nl"),
+    (`"name": "nl"`, `"name": "en"`, "en is already used"),
+    (`"Austria"`, `"Germany"`, "Germany is already used"),
+    (`"next_build": 10`, `"next_build": 9`, "Mexico"),
+  )
+  io.save("plan.json", to_json(Plan.sample()).replace(good, bad))
+  _ = load(".") catch failure {
+    expect "{failure.reason}".contains(reason)
+    return
+  }
+
+  panic("it was loaded")
+}
