@@ -133,6 +133,8 @@ pub fn Specification.unit_cost(self) -> Yuan {
   @plug.price + @heater.price + @label.price + @languages.sum(language => language.price)
 }
 
+pub fn Specification.parts_cost(self) -> Cost { i128(@volume()) * @unit_cost().units }
+
 // What a build costs, in arithmetic that has no limits.
 pub spec fn exact_cost(kettle: Specification) -> Int {
   parts = kettle.plug.price.units + kettle.heater.price.units + kettle.label.price.units
@@ -143,5 +145,5 @@ pub spec fn exact_cost(kettle: Specification) -> Int {
 pub fn Specification.total_cost(self) -> Cost {
   claim result == exact_cost(self)
 
-  i128(@volume()) * @unit_cost().units + @setup_cost.units
+  @parts_cost() + @setup_cost.units
 }
