@@ -1,0 +1,66 @@
+// The setup cost, and the parts with their prices.
+import extra/term_ui as ui
+import /src/amounts { Price, price_text }
+import /src/app { App }
+import /src/catalog { Catalog, Kind }
+import ./styles
+
+type Row = setup_cost | heading(Kind) | part(kind: Kind, index: Size)
+
+fn rows_of(catalog: Catalog) -> List<Row> {
+  var rows: List<Row> = [:setup_cost]
+  for kind in Kind.all {
+    rows.push(:heading(kind))
+    for index in 0..catalog.parts.at(kind).size { rows.push(:part(kind, index)) }
+  }
+
+  rows
+}
+
+pub fn show(edit app: App) {
+  rows = rows_of(app.plan.catalog)
+  app.price_row =
+    ui.list("prices", rows.size, app.price_row, row => draw(app.plan.catalog, rows[row]))
+
+  match rows[app.price_row] {
+    :setup_cost => if ui.is_pressed(:enter, help: "set cost") { app.ask(:setup_cost) }
+    :heading(kind) => add_key(edit app, kind)
+    :part(kind, index) => {
+      if ui.is_pressed(:enter, help: "set price") { app.ask(:price(kind, index)) }
+      add_key(edit app, kind)
+      if ui.is_pressed(:char('r'), help: "rename") { app.ask(:part_name(kind, index)) }
+      if ui.is_pressed(:char('d'), help: "delete") { delete(edit app, kind, index) }
+    }
+  }
+}
+
+fn add_key(edit app: App, kind: Kind) {
+  if ui.is_pressed(:char('a'), help: "add {kind.name}") { app.ask(:new_part(kind)) }
+}
+
+fn delete(edit app: App, kind: Kind, index: Size) {
+  app.notice = "Deleted {app.plan.catalog.parts.at(kind)[index].name}. Press u to undo."
+  app.change((edit plan) => plan.remove_part(kind, index)) catch refusal {
+    app.notice = refusal.message()
+  }
+}
+
+fn draw(catalog: Catalog, row: Row) {
+  match row {
+    :setup_cost => priced_line("Setup of each build", catalog.setup_cost)
+    :heading(kind) => ui.label("{kind.title}s, per kettle", style: styles.heading)
+    :part(kind, index) => {
+      part = catalog.parts.at(kind)[index]
+      priced_line("  {part.name}", part.price)
+    }
+  }
+}
+
+fn priced_line(title: Str, price: Price?) {
+  ui.row(() => {
+    ui.label(title, width: :fixed(30))
+    style = if price is none { styles.unknown } else { styles.plain }
+    figure = price.map(known => price_text(known)) else "unknown"
+    ui.label(figure, style: style, align: :right, width: :fixed(20))
+  })
+}

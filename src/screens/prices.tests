@@ -1,0 +1,22 @@
+import /src/catalog { Part }
+import /src/plan { Plan }
+import /src/typist { clear, down, escape, on_sample, type_into }
+
+test "a new part is asked for its name, and then its price" {
+  after = type_into(Plan.new(), "2\r50,000\r{down}aG\r4.6\raI\r\r")
+  expect after.app.plan.catalog.setup_cost == 50_000
+  expect after.app.plan.catalog.parts.plug == [Part { name: "G", price: 4.6 }, Part { name: "I" }]
+  expect after.screen.contains("¥4.60") and after.screen.contains("unknown")
+}
+
+test "a refused price stays to be corrected, and Esc drops it" {
+  expect on_sample("2\rx\r").screen.contains("Enter yuan from 0")
+  expect on_sample("2\rx\r\x7f0\r").app.plan.catalog.setup_cost == 600_000
+  expect on_sample("2\r0{escape}").app.plan == Plan.sample()
+}
+
+test "a part can be renamed, but not deleted while it's ticked" {
+  after = on_sample("2{down}{down}r{clear}Schuko\rd")
+  expect after.screen.contains("Schuko") and after.screen.contains("Germany has it ticked")
+  expect type_into(Plan.new(), "2{down}aG\r\r{down}d").app.plan == Plan.new()
+}
