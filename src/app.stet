@@ -12,6 +12,8 @@ pub data Prompt { field: Field, typed: Text, error: Text = "" }
 pub type App {
   pub readonly plan: Plan,
   earlier_plans: List<Frozen<Plan>> = [],
+  pub readonly is_unsaved: Bool = false,
+  pub save_error: Text? = none,
   pub screen: Screen = :prices,
   pub price_row: Size = 0,
   pub prompt: Prompt? = none,
@@ -40,7 +42,12 @@ pub fn App.undo(edit self) {
   @notice = "The last change is undone."
 }
 
-fn App.set_plan(edit self, take plan: Plan) { @plan = plan }
+fn App.set_plan(edit self, take plan: Plan) {
+  @plan = plan
+  @is_unsaved = true
+}
+
+pub fn App.mark_saved(edit self) { (@is_unsaved, @save_error) = (false, none) }
 
 pub fn App.ask(edit self, field: Field) {
   @prompt = Prompt { field, typed: field.current_text(@plan) }

@@ -1,26 +1,43 @@
-// program
+// variants FOLDER
 //
-// Shows a screen on the terminal until the user quits.
+// Edits the plan in FOLDER on the terminal, and saves each change as it's made.
 import cli
 import io
 import screen_io { ScreenIo }
 import terminal
 import extra/term_ui as ui
 import ./app { App }
-import ./plan { Plan }
+import ./storage
 import ./view
 
-// Counts key presses.
-data Options is cli.Cli {}
+// Shows which markets can share a build of the kettle. The plan is kept in FOLDER.
+data Options { folder: cli.File }
+
+Options is cli.Cli { folder as "FOLDER" }
 
 // How long the program has to finish after a signal such as SIGTERM.
 const time_to_stop = 5s
+const retry_interval = 2s
+
+fn autosave(folder: Path, edit app: App) {
+  if not app.is_unsaved { return }
+  if app.save_error is not none and not ui.every("retry", retry_interval) { return }
+
+  storage.save(folder, app.plan) catch e {
+    app.save_error = "{e}"
+    return
+  }
+
+  app.mark_saved()
+}
 
 // Takes over the terminal, runs the view until it ends, and then puts the terminal back.
-fn run_on_screen(edit app: App) -> ui.Ending {
+fn run_on_screen(folder: Path, edit app: App) -> ui.Ending {
+  options = ui.Options { uses_mouse: false, uses_alt: false }
   (ending, received) = terminal.full_screen(time_to_stop, screen => with ScreenIo = screen.io() {
-    ui.run(edit app, (edit draft, edit provider) => with ui.View = edit provider {
+    ui.run(edit app, options, (edit draft, edit provider) => with ui.View = edit provider {
       view.show(edit draft)
+      autosave(folder, edit draft)
     })
   })
 
@@ -29,16 +46,31 @@ fn run_on_screen(edit app: App) -> ui.Ending {
   ending
 }
 
-fn main() -> u8 {
-  _ = cli.read<Options>("program") catch e { return cli.report(e) }
-  var app = App.new(Plan.new())
-  ending = run_on_screen(edit app) catch e {
-    return io.report(1, "program: can't use the terminal: {e}")
+fn edit_plan(folder: Path, edit app: App) -> u8 {
+  ending = run_on_screen(folder, edit app) catch e {
+    return io.report(1, "variants: can't use the terminal: {e}")
   }
 
-  // Save the user's work however it ended, but act on what they chose only after a quit.
   match ending {
     :quit => 0
     :interrupted => 130  // as a shell reports Ctrl-C
   }
+}
+
+fn main() -> u8 {
+  options = cli.read<Options>("variants") catch e { return cli.report(e) }
+  folder = options.folder.path()
+  _lock = storage.lock(folder) catch e { return io.report(1, "variants: {e.reason}") }
+  plan = storage.load(folder) catch e { return io.report(1, "variants: {e.reason}") }
+
+  var app = App.new(plan)
+  exit_code = edit_plan(folder, edit app)
+  if app.is_unsaved {
+    storage.save(folder, app.plan) catch e {
+      Console.print(storage.to_json(app.plan))
+      return io.report(1, "variants: can't save the plan, so it's printed above: {e}")
+    }
+  }
+
+  exit_code
 }

@@ -1,38 +1,110 @@
-// These tests run the real main on a fake terminal. Time is simulated, so waiting takes no time.
-import sockets { FakeSignals }
-import system { FakeEnv, FakeLog, FakeStdin, FakeStdout }
-import unix { FakeTerminal }
+// These tests run the real main on a simulated machine.
+import json
+import tasks
+import extra/tui
+import server/scenarios {
+  HostProcess, becomes_true, main_host, read_file, run_command, start_command, write_file,
+}
+import ./amounts { Price }
+import ./plan { Plan }
 
-with Env = FakeEnv.new(),
-  Log = FakeLog.new(),
-  Signals = FakeSignals.new(),
-  Stdin = FakeStdin { input: [], stays_open: true },
-  Stdout, Console = FakeStdout.new(),
-  Terminal = FakeTerminal.new()
-
-test "q quits, and the terminal is put back" {
-  // If the q were lost, the program would rightly keep running.
-  run_as_written()
-  Stdin.after(1s, "2")
-  Stdin.after(2s, "q")
-  expect main() == 0 and Terminal.mode is :normal
-  expect Stdout.out.contains("Prices")
+fn screen(program: HostProcess) -> Text {
+  var pane = tui.Pane.new(80, 24, 0)
+  _ = pane.push(program.terminal_output().bytes)
+  pane.frame(0).text()
 }
 
-test "Ctrl-C isn't a success" {
-  run_as_written()
-  Stdin.after(1s, "\x03")
-  expect main() == 130
+// Types the keys, and waits for the screen to show the text.
+fn press(program: HostProcess, keys: Str, expected: Str) {
+  program.type_text(keys)
+  expect becomes_true(1s, () => screen(program).contains(expected))
 }
 
-test "the terminal is put back after SIGTERM" {
-  run_as_written()  // If the signal were lost, the program would rightly keep running.
-  Signals.after(1s, :term)
-  _ = main()
-  expect Terminal.mode is :normal and Signals.exit_signal == :term
+fn open_plan() -> HostProcess {
+  program = start_command("kettle", has_terminal: true)
+  press(program, "2", "Setup of each build")
+  program
 }
 
-test "it says so if there's no terminal" {
-  Terminal.attached = false
-  expect main() == 1 and Log.lines.any(line => line.contains("can't use the terminal"))
+fn quit(program: HostProcess) -> Int? {
+  program.type_text("q")
+  program.wait_for_exit(5s)
+}
+
+fn saved_setup_cost() -> Price? {
+  json.decode<Plan>(try read_file("kettle/plan.json")).catalog.setup_cost
+}
+
+test "a change is saved by the time it's shown, however the program ends" with scenarios {
+  scenarios.run(main, autostart: false, () => {
+    first = open_plan()
+    press(first, "\r500\r", "¥500.00")
+    first.signal(each(:kill, :term))
+    _ = first.wait_for_exit(10s)
+
+    second = open_plan()
+    expect screen(second).contains("¥500.00")
+    second.type_text("\x03")
+    expect second.wait_for_exit(5s) == 130
+  })
+}
+
+test "a second copy is kept out until the first has quit" with scenarios {
+  scenarios.run(main, autostart: false, () => {
+    first = open_plan()
+    second = run_command("kettle")
+    expect second.exit_code == 1 and second.stderr.contains("somebody else has this plan open")
+    expect quit(first) == 0
+    expect quit(open_plan()) == 0
+  })
+}
+
+test "a failed save is shown, and tried again" with scenarios {
+  scenarios.run(main, autostart: false, () => {
+    program = open_plan()
+    main_host().edit_disk(disk => disk.free_bytes = 0)
+    press(program, "\r500\r", "NOT SAVED")
+    main_host().edit_disk(disk => disk.free_bytes = 1 << 20)
+    expect becomes_true(5s, () => not screen(program).contains("NOT SAVED"))
+    expect saved_setup_cost() == 500 and quit(program) == 0
+  })
+}
+
+test "a plan that can't be saved is printed at the end" with scenarios {
+  scenarios.run(main, autostart: false, () => {
+    program = open_plan()
+    main_host().edit_disk(disk => disk.free_bytes = 0)
+    press(program, "\r500\r", "NOT SAVED")
+    expect quit(program) == 1 and program.terminal_output().contains(`"setup_cost": 500`)
+  })
+}
+
+test "a fault during a save leaves the old plan or the new one" with scenarios {
+  scenarios.run(main, autostart: false, () => {
+    program = open_plan()
+    press(program, "\r500\r", "¥500.00")
+    simulate(() => {
+      program.type_text("\r0\rq")
+      _ = tasks.sleep(10s)
+    })
+
+    saved = saved_setup_cost()
+    expect saved == 5000 or (saved == 500 and program.exit_code() != 0)
+  })
+}
+
+test "a file that isn't a plan is left alone" with scenarios {
+  scenarios.run(main, autostart: false, () => {
+    write_file("kettle/plan.json", "shopping list")
+    ended = run_command("kettle")
+    expect ended.exit_code == 1 and ended.stderr.contains("isn't a valid plan")
+    expect read_file("kettle/plan.json") == "shopping list"
+  })
+}
+
+test "it says so if there's no terminal" with scenarios {
+  scenarios.run(main, autostart: false, () => {
+    ended = run_command("kettle")
+    expect ended.exit_code == 1 and ended.stderr.contains("can't use the terminal")
+  })
 }

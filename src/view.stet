@@ -26,6 +26,7 @@ pub fn show(edit app: App) {
   if ui.is_pressed(:char('u'), help: "undo") { app.undo() }
   if ui.is_pressed(:char('q'), help: "quit") { ui.quit() }
   if not app.notice.is_empty() { ui.text(app.notice, style: styles.heading) }
+  if app.save_error is some(error) { ui.text("NOT SAVED: {error}", style: styles.bad) }
   ui.key_help()
   prompt_dialog(edit app)
 }
