@@ -4,6 +4,7 @@ import ./field { Field }
 import ./plan { Plan, Refusal }
 
 pub table Screen | key: Char | title: Str {
+  markets        | '1'       | "Markets"
   prices         | '2'       | "Prices"
 }
 
@@ -14,7 +15,10 @@ pub type App {
   earlier_plans: List<Frozen<Plan>> = [],
   pub readonly is_unsaved: Bool = false,
   pub save_error: Text? = none,
-  pub screen: Screen = :prices,
+  pub screen: Screen = :markets,
+  // The selected market's position in the plan, if that has any.
+  pub market: Size = 0,
+  pub column: Size = 0,
   pub price_row: Size = 0,
   pub prompt: Prompt? = none,
   // This is shown until the next key.
@@ -45,6 +49,7 @@ pub fn App.undo(edit self) {
 fn App.set_plan(edit self, take plan: Plan) {
   @plan = plan
   @is_unsaved = true
+  @market = min(@market, max(@plan.markets.size - 1, 0))
 }
 
 pub fn App.mark_saved(edit self) { (@is_unsaved, @save_error) = (false, none) }
@@ -64,6 +69,11 @@ pub fn App.submit(edit self) {
 
     @prompt = Prompt { ..prompt, error }
     return
+  }
+
+  if prompt.field is :new_market {
+    @market = @plan.markets.size - 1
+    @ask(:volume(@market))
   }
 
   if prompt.field is :new_part(kind) { @ask(:price(kind, @plan.catalog.parts.at(kind).size - 1)) }

@@ -7,6 +7,7 @@ import screen_io { ScreenIo }
 import terminal
 import extra/term_ui as ui
 import ./app { App }
+import ./screens/styles
 import ./storage
 import ./view
 
@@ -33,7 +34,7 @@ fn autosave(folder: Path, edit app: App) {
 
 // Takes over the terminal, runs the view until it ends, and then puts the terminal back.
 fn run_on_screen(folder: Path, edit app: App) -> ui.Ending {
-  options = ui.Options { uses_mouse: false, uses_alt: false }
+  options = ui.Options { theme: styles.theme, uses_mouse: false, uses_alt: false }
   (ending, received) = terminal.full_screen(time_to_stop, screen => with ScreenIo = screen.io() {
     ui.run(edit app, options, (edit draft, edit provider) => with ui.View = edit provider {
       view.show(edit draft)

@@ -127,6 +127,12 @@ pub fn Specification.choices(self, kind: Kind) -> List<Choice> {
   }
 }
 
+pub fn Specification.describe(self) -> Text {
+  names = @languages.map(language => language.name)
+  pages = if names.is_empty() { "no manual language" } else { "manual in {names.join(", ")}" }
+  "Plug {@plug.name}, heater {@heater.name}, label {@label.name}, {pages}."
+}
+
 pub fn Specification.volume(self) -> Int { @orders.sum(order => order.volume) }
 
 pub fn Specification.unit_cost(self) -> Yuan {

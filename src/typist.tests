@@ -2,6 +2,7 @@
 import extra/term_ui as ui
 import ./app { App }
 import ./plan { Plan }
+import ./screens/styles
 import ./view
 
 pub const up = "\x1b[A"
@@ -13,7 +14,7 @@ pub const clear = "\x15"
 pub data Outcome { app: App, screen: Text }
 
 pub fn type_into(plan: Plan, keys: Str, size: (Int, Int) = (80, 24)) -> Outcome {
-  var app = App.new(plan), session = ui.Session.new(size)
+  var app = App.new(plan), session = ui.Session.new(size, styles.theme)
   session.send_keys(keys, uses_alt: false)
   frame = session.render((edit provider) => with ui.View = edit provider { view.show(edit app) })
   Outcome { app, screen: frame.text() }

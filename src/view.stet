@@ -3,6 +3,7 @@ import extra/term_ui as ui
 import ./amounts { cost_text }
 import ./app { App, Screen }
 import ./plan { Build, known_cost }
+import ./screens/markets
 import ./screens/prices
 import ./screens/styles
 
@@ -20,6 +21,7 @@ pub fn show(edit app: App) {
 
   ui.separator()
   match app.screen {
+    :markets => markets.show(edit app, builds)
     :prices => prices.show(edit app)
   }
 

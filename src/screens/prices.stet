@@ -19,8 +19,9 @@ fn rows_of(catalog: Catalog) -> List<Row> {
 
 pub fn show(edit app: App) {
   rows = rows_of(app.plan.catalog)
-  app.price_row =
-    ui.list("prices", rows.size, app.price_row, row => draw(app.plan.catalog, rows[row]))
+  app.price_row = ui.list("prices", rows.size, app.price_row, row => {
+    ui.column(style: styles.of_row(row == app.price_row), () => draw(app.plan.catalog, rows[row]))
+  })
 
   match rows[app.price_row] {
     :setup_cost => if ui.is_pressed(:enter, help: "set cost") { app.ask(:setup_cost) }

@@ -1,0 +1,100 @@
+// The table of markets against parts, grouped by build, and the keys that edit it.
+import extra/term_ui as ui
+import /src/amounts { cost_text, price_text }
+import /src/app { App }
+import /src/catalog { Catalog }
+import /src/obstacles
+import /src/plan { Build, Plan }
+import ./styles
+import ./ticks { Column }
+
+const detail_rows = 3
+
+pub fn show(edit app: App, builds: [Build]) {
+  if builds.is_empty() { return welcome(edit app) }
+
+  columns = ticks.columns_of(app.plan.catalog)
+  if ui.is_pressed(:left) and app.column > 0 { app.column -= 1 }
+  if ui.is_pressed(:right) { app.column += 1 }
+  app.column = min(app.column, columns.size - 1)
+  ticks.show(edit app, builds, columns)
+  ticks.legend(columns[app.column])
+
+  build = app.plan.build(app.plan.markets[app.market].build)
+  ui.panel(
+    "Build {build.number}",
+    height: :fixed(detail_rows + 2),
+    () => details(app.plan.catalog, build),
+  )
+  requirement_keys(edit app, columns[app.column])
+  approval_key(edit app, build)
+  market_keys(edit app)
+}
+
+fn welcome(edit app: App) {
+  ui.column(height: :fill, gap: 1, padding: (2, 1), () => {
+    ui.text("This plan has no markets yet.", style: styles.heading)
+    ui.text("Press 2 to enter the setup cost and the parts, and a here to add each market.")
+    if app.plan == Plan.new() {
+      ui.text("Or press s to fill it with a sample.")
+      if ui.is_pressed(:char('s'), help: "sample") {
+        app.change((edit plan) => plan = Plan.sample())
+      }
+    }
+  })
+
+  if ui.is_pressed(:char('a'), help: "add market") { app.ask(:new_market) }
+}
+
+fn details(catalog: Catalog, build: Build) {
+  if build.kettle is some(kettle) {
+    ui.text(kettle.describe())
+    ui.text(
+      "{kettle.volume().with_commas()} × {price_text(kettle.unit_cost())} + {price_text(kettle.setup_cost)} setup = {cost_text(kettle.total_cost())}"
+    )
+    return
+  }
+
+  ui.styled_text(obstacles.find(catalog, build.markets).map(obstacle => styles.sentence(obstacle)))
+}
+
+fn requirement_keys(edit app: App, column: Column) {
+  market = app.market
+  if column.part is some(part) and ui.is_pressed(:char(' '), help: "tick") {
+    app.change((edit plan) => plan.toggle(market, column.kind, part))
+  }
+
+  if ui.is_pressed(:char('b'), help: "blank") {
+    app.change((edit plan) => plan.set_blank(market, column.kind))
+  }
+
+  if ui.is_pressed(:char('n'), help: "none") {
+    app.change((edit plan) => plan.set_none(market, column.kind))
+  }
+
+  if ui.is_pressed(:char('p'), help: "add {column.kind.name}") { app.ask(:new_part(column.kind)) }
+}
+
+// Approval isn't on Enter, where one press too many after a prompt would approve a build.
+fn approval_key(edit app: App, build: Build) {
+  if build.status is not :approved and ui.is_pressed(:char('y'), help: "approve") {
+    app.change((edit plan) => plan.approve(build.number)) catch refusal {
+      app.notice = refusal.message()
+    }
+  }
+
+  if app.plan.approvals.has(build.number) and ui.is_pressed(:char('w'), help: "withdraw") {
+    app.change((edit plan) => plan.withdraw_approval(build.number))
+  }
+}
+
+fn market_keys(edit app: App) {
+  market = app.market
+  if ui.is_pressed(:char('v'), help: "volume") { app.ask(:volume(market)) }
+  if ui.is_pressed(:char('a'), help: "add market") { app.ask(:new_market) }
+  if ui.is_pressed(:char('r'), help: "rename") { app.ask(:market_name(market)) }
+  if ui.is_pressed(:char('d'), help: "delete") {
+    app.notice = "Deleted {app.plan.markets[market].name}. Press u to undo."
+    app.change((edit plan) => plan.remove_market(market))
+  }
+}
