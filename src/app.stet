@@ -20,6 +20,8 @@ pub type App {
   pub market: Size = 0,
   pub column: Size = 0,
   pub price_row: Size = 0,
+  // The selected row of the dialog that moves a market, while that's open.
+  pub move_choice: Size? = none,
   pub prompt: Prompt? = none,
   // This is shown until the next key.
   pub notice: Text = "",

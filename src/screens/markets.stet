@@ -5,6 +5,7 @@ import /src/app { App }
 import /src/catalog { Catalog }
 import /src/obstacles
 import /src/plan { Build, Plan }
+import ./move_dialog
 import ./styles
 import ./ticks { Column }
 
@@ -29,6 +30,7 @@ pub fn show(edit app: App, builds: [Build]) {
   requirement_keys(edit app, columns[app.column])
   approval_key(edit app, build)
   market_keys(edit app)
+  move_dialog.show(edit app)
 }
 
 fn welcome(edit app: App) {
@@ -90,6 +92,10 @@ fn approval_key(edit app: App, build: Build) {
 
 fn market_keys(edit app: App) {
   market = app.market
+  if app.plan.markets.size > 1 and ui.is_pressed(:char('m'), help: "move to build") {
+    app.move_choice = 0
+  }
+
   if ui.is_pressed(:char('v'), help: "volume") { app.ask(:volume(market)) }
   if ui.is_pressed(:char('a'), help: "add market") { app.ask(:new_market) }
   if ui.is_pressed(:char('r'), help: "rename") { app.ask(:market_name(market)) }

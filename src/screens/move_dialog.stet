@@ -1,0 +1,56 @@
+// Asks which build the selected market should go to, and shows what each choice would do.
+import extra/term_ui as ui
+import extra/tui { Run }
+import /src/amounts { cost_text }
+import /src/app { App }
+import /src/plan { Plan }
+import /src/sharing { Destination, Effect }
+import ./styles
+
+pub fn show(edit app: App) {
+  selected = app.move_choice else return
+  market = app.market
+  destinations = sharing.destinations(app.plan, market)
+  ui.dialog("move", "Move {app.plan.markets[market].name} to", width: :fixed(74), () => {
+    height: ui.Length = :fixed(min(destinations.size, 12))
+    chosen = ui.list("builds", destinations.size, selected, height: height, row => {
+      ui.row(gap: 1, style: styles.of_row(row == selected), () => {
+        ui.label(title(app.plan, destinations[row]), width: :fill)
+        ui.styled_text(
+          [forecast(sharing.effect_of_move(app.plan, market, destinations[row]))],
+          wraps: false,
+        )
+      })
+    })
+
+    app.move_choice = chosen
+
+    if ui.is_pressed(:enter, help: "move") {
+      app.change((edit plan) => sharing.move(edit plan, market, destinations[chosen]))
+      app.move_choice = none
+    }
+
+    if ui.is_pressed(:escape, help: "cancel") { app.move_choice = none }
+    ui.key_help()
+  })
+}
+
+fn title(plan: Plan, destination: Destination) -> Text {
+  :existing(number) = destination else return "A new build of its own"
+  "Build {number}: {plan.markets_in([number]).map(market => market.name).join(", ")}"
+}
+
+fn forecast(effect: Effect) -> Run {
+  match effect {
+    :cost_change(change) if change < 0 => Run {
+      text: "saves {cost_text(-change)}",
+      style: styles.good,
+    }
+    :cost_change(change) => Run { text: "adds {cost_text(change)}" }
+    :conflict(kinds) => Run {
+      text: "conflict: {kinds.map(kind => kind.name).join(", ")}",
+      style: styles.bad,
+    }
+    :unknown_cost => Run { text: "cost change unknown", style: styles.unknown }
+  }
+}
