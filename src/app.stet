@@ -6,6 +6,7 @@ import ./plan { Plan, Refusal }
 pub table Screen | key: Char | title: Str {
   markets        | '1'       | "Markets"
   prices         | '2'       | "Prices"
+  pairs          | '3'       | "Sharing"
 }
 
 pub data Prompt { field: Field, typed: Text, error: Text = "" }
@@ -19,6 +20,7 @@ pub type App {
   // The selected market's position in the plan, if that has any.
   pub market: Size = 0,
   pub column: Size = 0,
+  pub other_market: Size = 0,
   pub price_row: Size = 0,
   // The selected row of the dialog that moves a market, while that's open.
   pub move_choice: Size? = none,

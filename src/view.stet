@@ -4,6 +4,7 @@ import ./amounts { cost_text }
 import ./app { App, Screen }
 import ./plan { Build, known_cost }
 import ./screens/markets
+import ./screens/pairs
 import ./screens/prices
 import ./screens/styles
 
@@ -23,6 +24,7 @@ pub fn show(edit app: App) {
   match app.screen {
     :markets => markets.show(edit app, builds)
     :prices => prices.show(edit app)
+    :pairs => pairs.show(edit app)
   }
 
   if ui.is_pressed(:char('u'), help: "undo") { app.undo() }

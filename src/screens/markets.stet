@@ -8,6 +8,7 @@ import /src/plan { Build, Plan }
 import ./move_dialog
 import ./styles
 import ./ticks { Column }
+import ./sideways
 
 const detail_rows = 3
 
@@ -15,9 +16,7 @@ pub fn show(edit app: App, builds: [Build]) {
   if builds.is_empty() { return welcome(edit app) }
 
   columns = ticks.columns_of(app.plan.catalog)
-  if ui.is_pressed(:left) and app.column > 0 { app.column -= 1 }
-  if ui.is_pressed(:right) { app.column += 1 }
-  app.column = min(app.column, columns.size - 1)
+  sideways.move_cursor(edit app.column, columns.size)
   ticks.show(edit app, builds, columns)
   ticks.legend(columns[app.column])
 

@@ -1,5 +1,6 @@
 // Column widths and scrolling, for grids that can be wider than the screen.
 import unicode
+import extra/term_ui as ui
 
 // A longer name is cut short on the screen.
 const max_width = 16
@@ -14,6 +15,15 @@ pub fn widest(title: Str, cells: [Text]) -> Size {
 
 pub fn centered(text: Str, width: Size) -> Text {
   unicode.center(unicode.truncate(text, width), width)
+}
+
+// Handles Left and Right, and brings back a cursor whose column has been deleted.
+pub fn move_cursor(edit cursor: Size, columns: Size) {
+  require columns > 0
+
+  if ui.is_pressed(:left) and cursor > 0 { cursor -= 1 }
+  if ui.is_pressed(:right) { cursor += 1 }
+  cursor = min(cursor, columns - 1)
 }
 
 // Returns the first column of the screenful that has the cursor. Each column has a gap before it,

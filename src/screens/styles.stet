@@ -10,6 +10,7 @@ pub const muted = Style { dim: true }
 pub const cursor = Style { reverse: true, bold: true }
 pub const unknown = Style { color: :yellow }
 pub const bad = Style { color: :red, bold: true }
+pub const apart = Style { color: :red }
 pub const good = Style { color: :green }
 
 // A list doesn't highlight its selected item, since a grid has to show just one cell of it.
