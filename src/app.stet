@@ -1,12 +1,14 @@
 // The state of the interface. Every change to the plan goes through `change` or `undo`.
 import ./amounts { InvalidAmount }
 import ./field { Field }
+import ./mergers { Merger }
 import ./plan { Plan, Refusal }
 
 pub table Screen | key: Char | title: Str {
   markets        | '1'       | "Markets"
   prices         | '2'       | "Prices"
   pairs          | '3'       | "Sharing"
+  suggestions    | '4'       | "Mergers"
 }
 
 pub data Prompt { field: Field, typed: Text, error: Text = "" }
@@ -14,6 +16,8 @@ pub data Prompt { field: Field, typed: Text, error: Text = "" }
 pub type App {
   pub readonly plan: Plan,
   earlier_plans: List<Frozen<Plan>> = [],
+  // The search can be slow, so its answer is kept until the plan changes.
+  found_mergers: Frozen<List<Merger>>? = none,
   pub readonly is_unsaved: Bool = false,
   pub save_error: Text? = none,
   pub screen: Screen = :markets,
@@ -21,6 +25,7 @@ pub type App {
   pub market: Size = 0,
   pub column: Size = 0,
   pub other_market: Size = 0,
+  pub merger_row: Size = 0,
   pub price_row: Size = 0,
   // The selected row of the dialog that moves a market, while that's open.
   pub move_choice: Size? = none,
@@ -28,6 +33,9 @@ pub type App {
   // This is shown until the next key.
   pub notice: Text = "",
 }
+  claim if @found_mergers is some(found) {
+    every merger in found.value { mergers.is_true_of(merger, @plan) }
+  }
 
 pub fn App.new(take plan: Plan) -> App { App { plan } }
 
@@ -52,8 +60,17 @@ pub fn App.undo(edit self) {
 
 fn App.set_plan(edit self, take plan: Plan) {
   @plan = plan
+  @found_mergers = none
   @is_unsaved = true
   @market = min(@market, max(@plan.markets.size - 1, 0))
+}
+
+pub fn App.suggestions(edit self) -> Frozen<List<Merger>> {
+  claim every merger in result.value { mergers.is_true_of(merger, @plan) }
+
+  found = @found_mergers else Frozen.of(mergers.suggest(@plan))
+  @found_mergers = found
+  found
 }
 
 pub fn App.mark_saved(edit self) { (@is_unsaved, @save_error) = (false, none) }

@@ -4,6 +4,7 @@ import markup
 import time
 import ./amounts { cost_text, price_text }
 import ./catalog { Kind }
+import ./market { names_of }
 import ./obstacles
 import ./plan { Build, Plan, Status }
 import ./specification { Specification }
@@ -29,7 +30,7 @@ pub fn document(plan: Plan, now: Moment) -> Html {
 }
 
 fn sheet(plan: Plan, build: Build, now: Moment) -> Html {
-  markets = build.markets.map(market => market.name).join(", ")
+  markets = names_of(build.markets)
   body = if build.kettle is some(kettle) { contents(kettle) } else { obstacle_list(plan, build) }
   clock = time.time_of_day(now)
   exported = "{time.date(now)} {clock.hour.zero_pad(2)}:{clock.minute.zero_pad(2)} UTC"

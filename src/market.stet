@@ -20,6 +20,8 @@ pub data Market {
   },
 }
 
+pub fn names_of(markets: [Market]) -> Text { markets.map(market => market.name).join(", ") }
+
 pub fn Market.is_blank(self, kind: Kind) -> Bool { @requirements.at(kind) is none }
 
 // Whether the market accepts this part, or requires this language.

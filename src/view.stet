@@ -7,6 +7,7 @@ import ./screens/markets
 import ./screens/pairs
 import ./screens/prices
 import ./screens/styles
+import ./screens/suggestions
 
 pub fn show(edit app: App) {
   ui.intercept_keys(_ => {
@@ -25,6 +26,7 @@ pub fn show(edit app: App) {
     :markets => markets.show(edit app, builds)
     :prices => prices.show(edit app)
     :pairs => pairs.show(edit app)
+    :suggestions => suggestions.show(edit app, builds)
   }
 
   if ui.is_pressed(:char('u'), help: "undo") { app.undo() }

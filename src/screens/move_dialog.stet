@@ -3,6 +3,7 @@ import extra/term_ui as ui
 import extra/tui { Run }
 import /src/amounts { cost_text }
 import /src/app { App }
+import /src/market { names_of }
 import /src/plan { Plan }
 import /src/sharing { Destination, Effect }
 import ./styles
@@ -37,7 +38,7 @@ pub fn show(edit app: App) {
 
 fn title(plan: Plan, destination: Destination) -> Text {
   :existing(number) = destination else return "A new build of its own"
-  "Build {number}: {plan.markets_in([number]).map(market => market.name).join(", ")}"
+  "Build {number}: {names_of(plan.markets_in([number]))}"
 }
 
 fn forecast(effect: Effect) -> Run {

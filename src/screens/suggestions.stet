@@ -1,0 +1,62 @@
+// The mergers that would lower the total cost.
+import extra/term_ui as ui
+import /src/amounts { cost_text }
+import /src/app { App }
+import /src/market { names_of }
+import /src/mergers { Merger }
+import /src/plan { Build, Plan }
+import ./styles
+
+pub fn show(edit app: App, builds: [Build]) {
+  suggested = app.suggestions()
+  blocked = builds.filter(build => build.kettle is none)
+  if not blocked.is_empty() {
+    ui.label("Left out for a blank or a conflict: {numbers(blocked)}.", style: styles.unknown)
+  }
+
+  if suggested.value.is_empty() {
+    ui.text("No merger was found that lowers the total cost.")
+    return ui.spacer()
+  }
+
+  app.merger_row = ui.list("mergers", suggested.value.size, app.merger_row, row => {
+    merger = suggested.value[row]
+    ui.row(gap: 1, style: styles.of_row(row == app.merger_row), () => {
+      ui.label(title(app.plan, merger), width: :fill)
+      ui.label("saves {cost_text(merger.saving())}", style: styles.good)
+    })
+  })
+
+  chosen = suggested.value[app.merger_row]
+  details(chosen, builds.filter(build => chosen.builds.has(build.number)))
+  if ui.is_pressed(:enter, help: "merge") {
+    app.change((edit plan) => plan.merge(chosen.builds))
+    app.notice = "Merged, which saves {cost_text(chosen.saving())}."
+    app.merger_row = 0
+  }
+}
+
+fn numbers(builds: [Build]) -> Text {
+  noun = if builds.size == 1 { "build" } else { "builds" }
+  "{noun} {builds.map(build => "{build.number}").join(", ")}"
+}
+
+fn title(plan: Plan, merger: Merger) -> Text {
+  merger.builds.map(number => names_of(plan.markets_in([number]))).join(" + ")
+}
+
+fn details(merger: Merger, merged: [Build]) {
+  ui.panel("Merge {numbers(merged)}", height: :fixed(6), () => {
+    ui.text(
+      "{cost_text(merger.cost_apart())} apart, {cost_text(merger.together.total_cost())} together."
+    )
+    if merged.any(build => build.status is :approved) {
+      ui.text(
+        "This changes an approved build, so it will need a new approval.",
+        style: styles.unknown,
+      )
+    }
+
+    ui.text(merger.together.describe())
+  })
+}

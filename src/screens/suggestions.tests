@@ -1,0 +1,24 @@
+import /src/typist { clear, on_sample }
+
+test "a suggestion shows both totals, and which builds were left out" {
+  screen = on_sample("4").screen
+  expect screen.contains("Britain + Ireland") and screen.contains("saves ¥59,190.00")
+  expect screen.contains("¥3,852,690.00 apart, ¥3,793,500.00 together.")
+  expect screen.contains("Left out for a blank or a conflict: build 9.")
+}
+
+test "a merger takes its saving off the total" {
+  expect on_sample("4\r").screen.contains("8 builds: ¥17,119,300.00")
+  expect on_sample("4\r\r\r").app.plan.build_numbers() == [1, 2, 4, 6, 7, 8, 9]
+}
+
+test "the suggestions follow each change and each undo" {
+  expect not on_sample("4\r").screen.contains("Britain + Ireland")
+  expect on_sample("4\ru").screen.contains("Britain + Ireland")
+  expect on_sample("42\r{clear}0\r4").screen.contains("No merger was found")
+}
+
+test "it warns before an approved build is merged" {
+  expect not on_sample("y4").screen.contains("new approval")
+  expect on_sample("y4" + typist.down.repeat(2)).screen.contains("new approval")
+}
