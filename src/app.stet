@@ -20,6 +20,7 @@ pub type App {
   found_mergers: Frozen<List<Merger>>? = none,
   pub readonly is_unsaved: Bool = false,
   pub save_error: Text? = none,
+  pub wants_export: Bool = false,
   pub screen: Screen = :markets,
   // The selected market's position in the plan, if that has any.
   pub market: Size = 0,

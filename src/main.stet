@@ -7,6 +7,7 @@ import screen_io { ScreenIo }
 import terminal
 import extra/term_ui as ui
 import ./app { App }
+import ./export
 import ./screens/styles
 import ./storage
 import ./view
@@ -32,6 +33,17 @@ fn autosave(folder: Path, edit app: App) {
   app.mark_saved()
 }
 
+fn export_if_wanted(folder: Path, edit app: App) {
+  if not replace(edit app.wants_export, false) { return }
+
+  path = storage.save_export(folder, export.document(app.plan, Clock.now())) catch e {
+    app.notice = "NOT EXPORTED: {e}"
+    return
+  }
+
+  app.notice = "Exported to {path.display()}"
+}
+
 // Takes over the terminal, runs the view until it ends, and then puts the terminal back.
 fn run_on_screen(folder: Path, edit app: App) -> ui.Ending {
   options = ui.Options { theme: styles.theme, uses_mouse: false, uses_alt: false }
@@ -39,6 +51,7 @@ fn run_on_screen(folder: Path, edit app: App) -> ui.Ending {
     ui.run(edit app, options, (edit draft, edit provider) => with ui.View = edit provider {
       view.show(edit draft)
       autosave(folder, edit draft)
+      export_if_wanted(folder, edit draft)
     })
   })
 

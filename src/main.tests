@@ -108,3 +108,17 @@ test "it says so if there's no terminal" with scenarios {
     expect ended.exit_code == 1 and ended.stderr.contains("can't use the terminal")
   })
 }
+
+test "x exports the specifications, or says that it couldn't" with scenarios {
+  scenarios.run(main, autostart: false, () => {
+    program = open_plan()
+    press(program, "1syx", "Exported to kettle/specifications.html")
+    exported = read_file("kettle/specifications.html")
+    expect exported is some(html) and html.count("<section>") == 9 and html.count("APPROVED") == 1
+
+    press(program, "w", "Build 1: not approved")
+    main_host().edit_disk(disk => disk.free_bytes = 0)
+    press(program, "x", "NOT EXPORTED")
+    expect read_file("kettle/specifications.html") == exported and quit(program) == 0
+  })
+}

@@ -1,6 +1,7 @@
 // The files in a plan's folder.
 import io
 import json
+import markup
 import system
 import ./plan { Plan }
 
@@ -45,3 +46,10 @@ fn damaged(detail: Str) -> Unusable {
 pub fn to_json(plan: Plan) -> Text { json.pretty(json.encode(plan)) + "\n" }
 
 pub fn save(folder: Path, plan: Plan) { io.save("{folder}/plan.json", to_json(plan)) }
+
+// Returns where the document went.
+pub fn save_export(folder: Path, document: Html) -> Path {
+  path: Path = "{folder}/specifications.html"
+  io.save(path, document.text())
+  path
+}

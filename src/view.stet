@@ -29,6 +29,7 @@ pub fn show(edit app: App) {
     :suggestions => suggestions.show(edit app, builds)
   }
 
+  if ui.is_pressed(:char('x'), help: "export") { app.wants_export = true }
   if ui.is_pressed(:char('u'), help: "undo") { app.undo() }
   if ui.is_pressed(:char('q'), help: "quit") { ui.quit() }
   if not app.notice.is_empty() { ui.text(app.notice, style: styles.heading) }
