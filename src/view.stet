@@ -1,4 +1,5 @@
 // What surrounds every screen: the tabs, the totals, the prompt and the keys that always work.
+import unicode
 import extra/term_ui as ui
 import ./amounts { cost_text }
 import ./app { App, Screen }
@@ -16,12 +17,12 @@ pub fn show(edit app: App) {
   })
 
   builds = app.plan.builds()
-  ui.row(() => {
-    tabs(edit app)
-    ui.label(totals(builds), align: :right, width: :fill)
-  })
+  ui.row(() => tabs(edit app))
 
-  ui.separator()
+  ui.with_size(
+    height: :fixed(1),
+    (width, _) => ui.label(unicode.pad_start(" {totals(builds)} ─", width, '─')),
+  )
   match app.screen {
     :markets => markets.show(edit app, builds)
     :prices => prices.show(edit app)

@@ -4,6 +4,7 @@ import ./typist { clear, on_sample }
 test "the total says how many builds it leaves out" {
   expect on_sample("").screen.contains("9 builds: ¥17,178,490.00 + 1 unknown")
   expect on_sample("2\r{clear}\r").screen.contains("9 builds: ¥0.00 + 9 unknown")
+  expect on_sample("2\r0000\r").screen.contains("9 builds: ¥4,816,698,490.00 + 1 unknown")
 }
 
 test "u undoes one change at a time, and its notice goes at the next key" {

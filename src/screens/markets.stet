@@ -73,7 +73,7 @@ fn requirement_keys(edit app: App, column: Column) {
     app.change((edit plan) => plan.set_none(market, column.kind))
   }
 
-  if ui.is_pressed(:char('p'), help: "add {column.kind.name}") { app.ask(:new_part(column.kind)) }
+  if ui.is_pressed(:char('p'), help: "add part") { app.ask(:new_part(column.kind)) }
 }
 
 // Approval isn't on Enter, where one press too many after a prompt would approve a build.
@@ -91,7 +91,7 @@ fn approval_key(edit app: App, build: Build) {
 
 fn market_keys(edit app: App) {
   market = app.market
-  if app.plan.markets.size > 1 and ui.is_pressed(:char('m'), help: "move to build") {
+  if app.plan.markets.size > 1 and ui.is_pressed(:char('m'), help: "move to a build") {
     app.move_choice = 0
   }
 

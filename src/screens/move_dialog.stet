@@ -32,7 +32,6 @@ pub fn show(edit app: App) {
     }
 
     if ui.is_pressed(:escape, help: "cancel") { app.move_choice = none }
-    ui.key_help()
   })
 }
 
