@@ -25,8 +25,12 @@ pub spec fn suits(kettle: Specification, market: Market) -> Bool {
   is_listed(market.requirements.plug, kettle.plug.name)
     and is_listed(market.requirements.heater, kettle.heater.name)
     and is_listed(market.requirements.label, kettle.label.name)
-    and market.requirements.language is some(required)
-    and every name in required { kettle.languages.any(language => language.name == name) }
+    and covers(kettle.languages, market)
+}
+
+pub spec fn covers(languages: [Choice], market: Market) -> Bool {
+  market.requirements.language is some(required)
+    and every name in required { languages.any(language => language.name == name) }
 }
 
 pub spec fn has_blank(market: Market) -> Bool {
@@ -44,7 +48,24 @@ pub fn specify(catalog: Catalog, markets: [Market]) -> Specification? {
   }
 
   claim if any market in markets { has_blank(market) } { result is none }
-  claim if result is some(kettle) { catalog.setup_cost == kettle.setup_cost }
+  claim if result is some(kettle) {
+    cheapest_common(catalog, markets, :plug) == kettle.plug
+      and cheapest_common(catalog, markets, :heater) == kettle.heater
+      and cheapest_common(catalog, markets, :label) == kettle.label
+  }
+
+  // Its other figures are the ones that were entered.
+  claim if result is some(kettle) {
+    catalog.setup_cost == kettle.setup_cost and every language in kettle.languages {
+      catalog.price_of(:language, language.name) == language.price
+    }
+  }
+
+  claim if result is some(kettle) {
+    kettle.orders.size == markets.size and every index, order in kettle.orders {
+      order.market == markets[index].name and markets[index].volume == order.volume
+    }
+  }
 
   Specification {
     plug: try cheapest_common(catalog, markets, :plug),
@@ -96,6 +117,10 @@ pub fn cheapest_common(catalog: Catalog, markets: [Market], kind: Kind) -> Choic
 }
 
 fn manual(catalog: Catalog, markets: [Market]) -> List<Choice>? {
+  claim if result is some(pages) {
+    every market in markets { covers(pages, market) }
+  }
+
   var languages = List<Choice>()
   for market in markets {
     for name in try market.requirements.language {
