@@ -1,7 +1,6 @@
 // Types into the built program, PROGRAM, on a terminal of its own, and checks what it draws.
-//
-// Keep this to starting, a key or two and quitting. Test whole screens with a ui.Session.
 import exec
+import io
 import net
 import settings
 import tasks
@@ -10,12 +9,13 @@ import extra/tui
 // Plays the program's output on `screen`, which is a terminal emulator, until that shows `text`.
 fn wait_for(terminal: net.Conn, edit screen: tui.Pane, text: Str) {
   while not screen.frame(0).text().contains(text) {
-    output = tasks.limit_waits(10s, () => terminal.next()) catch _ { none }
+    output = tasks.limit_waits(60s, () => terminal.next()) catch _ { none }
     _ = screen.push(output else panic("it didn't show {text}, but {screen.frame(0).text()}"))
   }
 }
 
-fn main() {
+// Each step is some keys to type, and the text that has to appear after them.
+fn run_session(steps: [(Str, Str)]) {
   program = settings.program("PROGRAM") else panic("PROGRAM isn't set")
   options = exec.Start {
     input: :terminal,
@@ -28,12 +28,54 @@ fn main() {
   :started(child) = exec.start("{program} kettle", options) else panic("it didn't start")
   terminal = Exec.stream(child, :input) else panic("it has no terminal")
   var screen = tui.Pane.new(80, 24, 0)
-  wait_for(terminal, edit screen, "0 builds")
-  terminal.add("2\r500\r".bytes)
-  wait_for(terminal, edit screen, "¥500.00")
+  wait_for(terminal, edit screen, "1 Markets")
+  for (keys, expected) in steps {
+    terminal.add(keys.bytes)
+    wait_for(terminal, edit screen, expected)
+  }
+
   terminal.add("q".bytes)
 
   // Read to the end, since it can't end while the terminal's buffer is full.
   while tasks.limit_waits(10s, () => terminal.next()) is not none {}
   if not exec.wait_for_end(child) is :exited(0) { panic("it didn't end cleanly") }
+}
+
+// A market for every country in the world, any of which can share, which is the search's worst
+// case.
+fn whole_world() -> Text {
+  parts = List.filled_by(50, index => "\{\"name\":\"p{index}\",\"price\":0.01}").join(",")
+  markets = List
+    .filled_by(250, index => """
+      \{"name":"Country {index}","build":{index + 1},"volume":1000,"requirements":
+      \{"plug":["p49"],"heater":["p49"],"label":["p49"],"language":["p{index % 50}"]}}
+      """)
+    .join(",")
+  """
+    \{"next_build":251,"markets":[{markets}],"catalog":\{"setup_cost":60000,"parts":
+    \{"plug":[{parts}],"heater":[{parts}],"label":[{parts}],"language":[{parts}]}}}
+    """
+}
+
+fn main() {
+  run_session([
+    ("s", "9 builds"),
+    ("4\r", "8 builds"),
+    ("1y", "Build 1: approved"),
+    ("x", "Exported"),
+  ])
+  run_session([("1", "Build 1: approved")])
+  if io.read_text("kettle/specifications.html").count("<section>") != 8 {
+    panic("a sheet is missing")
+  }
+
+  io.save("kettle/plan.json", whole_world())
+  run_session([
+    ("x", "Exported"),
+    ("3", "can share"),
+    ("1m\r", "249 builds"),
+    ("4\r", "1 build: ¥192,500.00"),
+    ("1y", "Build 2: approved"),
+    ("n", "No common plug"),
+  ])
 }
