@@ -12,3 +12,18 @@
 4. A merger is suggested only when its exact total cost is lower.
 5. Nothing is shown or exported as approved unless it's exactly what somebody approved.
 6. What staff have entered is never lost without their being told.
+
+## Other rules
+- Money is in yuan, with up to four decimal places, and is never rounded. A price, the setup cost and a volume each run from 0 to a billion. A comma may only separate thousands.
+- A blank setup cost blocks every build. A blank price blocks only the builds that could use that part.
+- Taking away a requirement's last tick makes it blank. "None" is a complete answer for languages, and a conflict for a plug, a heater or a label.
+- Of two parts with the same price, the one that was added first is used.
+- A new market starts in a build of its own. A move that causes a conflict is allowed, and shown.
+- A merged build takes the lowest of the numbers. A number isn't used again, unless the change that made it is undone.
+- Any change to a build's markets, volumes, chosen parts, costs or names needs a new approval. If it's changed back, the old approval counts again.
+- A blocked build is left out of the total and of the mergers, and both say so.
+- An export has every build, stamped APPROVED, DRAFT or BLOCKED, and the time in UTC. It replaces the last export, and doesn't follow later changes.
+- Names of markets, and of the parts of one kind, must differ by more than case. A part can't be deleted while a market has it ticked.
+- Undo goes back as far as the start of the run.
+- Only one copy of the program can have a folder open. It refuses a damaged plan.json. Edit that by hand only while the program is closed, since each save replaces it.
+- A failed save shows NOT SAVED and is tried every two seconds. If it still fails at the end, the plan is printed and the exit code is 1.
