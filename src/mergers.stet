@@ -30,7 +30,8 @@ fn cost_of_all(kettles: [Specification]) -> Cost {
 
 // The merger compares the plan's own builds with a kettle that suits all of their markets.
 pub spec fn is_true_of(merger: Merger, plan: Plan) -> Bool {
-  merger.apart.size == merger.builds.size
+  specify(plan.catalog, plan.markets_in(merger.builds)) == merger.together
+    and merger.apart.size == merger.builds.size
     and (every index, number in merger.builds { plan.build(number).kettle == merger.apart[index] })
     and every market in plan.markets {
       if merger.builds.has(market.build) { specification.suits(merger.together, market) }
