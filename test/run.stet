@@ -37,7 +37,8 @@ fn run_session(steps: [(Str, Str)]) {
   terminal.add("q".bytes)
 
   // Read to the end, since it can't end while the terminal's buffer is full.
-  while tasks.limit_waits(10s, () => terminal.next()) is not none {}
+  while tasks.limit_waits(10s, () => terminal.next()) is some(output) { _ = screen.push(output) }
+  if screen.frame(0).text().contains("1 Markets") { panic("it didn't put the terminal back") }
   if not exec.wait_for_end(child) is :exited(0) { panic("it didn't end cleanly") }
 }
 

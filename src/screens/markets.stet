@@ -6,9 +6,9 @@ import /src/catalog { Catalog }
 import /src/obstacles
 import /src/plan { Build, Plan }
 import ./move_dialog
+import ./sideways
 import ./styles
 import ./ticks { Column }
-import ./sideways
 
 const detail_rows = 3
 
@@ -50,9 +50,8 @@ fn welcome(edit app: App) {
 fn details(catalog: Catalog, build: Build) {
   if build.kettle is some(kettle) {
     ui.text(kettle.describe())
-    ui.text(
-      "{kettle.volume().with_commas()} × {price_text(kettle.unit_cost())} + {price_text(kettle.setup_cost)} setup = {cost_text(kettle.total_cost())}"
-    )
+    parts = "{kettle.volume().with_commas()} × {price_text(kettle.unit_cost())}"
+    ui.text("{parts} + {price_text(kettle.setup_cost)} setup = {cost_text(kettle.total_cost())}")
     return
   }
 
