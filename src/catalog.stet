@@ -31,6 +31,21 @@ pub data Catalog {
   parts: ByKind<List<Part>> = ByKind { plug: [], heater: [], label: [], language: [] },
 }
 
+// Claims find a kind's parts through `at`, as the code does, so they'd miss a mix-up in it.
+pub proof fn kinds_are_kept_apart(parts: ByKind<List<Part>>) {
+  claim parts.at(:plug) == parts.plug and parts.at(:heater) == parts.heater
+  claim parts.at(:label) == parts.label and parts.at(:language) == parts.language
+}
+
 pub fn Catalog.price_of(self, kind: Kind, name: Str) -> Price? {
+  claim if result is some(price) {
+    any part in @parts.at(kind) { part.name == name and part.price == price }
+  }
+
+  claim if result is none {
+    (every part in @parts.at(kind) { part.name != name })
+      or any part in @parts.at(kind) { part.name == name and part.price is none }
+  }
+
   (try @parts.at(kind).first_where(part => part.name == name)).price
 }

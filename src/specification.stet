@@ -33,6 +33,21 @@ pub spec fn covers(languages: [Choice], market: Market) -> Bool {
     and every name in required { languages.any(language => language.name == name) }
 }
 
+pub spec fn is_required(markets: [Market], language: Text) -> Bool {
+  any market in markets { is_listed(market.requirements.language, language) }
+}
+
+// It has each language that's required, just once and at its entered price, and it has no other.
+pub spec fn is_manual_for(languages: [Choice], catalog: Catalog, markets: [Market]) -> Bool {
+  (every market in markets { covers(languages, market) })
+    and languages.all_distinct(language => language.name)
+    and every language in languages {
+      is_required(markets, language.name) and any part in catalog.parts.language {
+        part.name == language.name and part.price == language.price
+      }
+    }
+}
+
 pub spec fn has_blank(market: Market) -> Bool {
   market.volume is none
     or market.requirements.plug is none
@@ -53,6 +68,8 @@ pub fn specify(catalog: Catalog, markets: [Market]) -> Specification? {
       and cheapest_common(catalog, markets, :heater) == kettle.heater
       and cheapest_common(catalog, markets, :label) == kettle.label
   }
+
+  claim if result is some(kettle) { is_manual_for(kettle.languages, catalog, markets) }
 
   // Its other figures are the ones that were entered.
   claim if result is some(kettle) {
@@ -117,9 +134,7 @@ pub fn cheapest_common(catalog: Catalog, markets: [Market], kind: Kind) -> Choic
 }
 
 fn manual(catalog: Catalog, markets: [Market]) -> List<Choice>? {
-  claim if result is some(pages) {
-    every market in markets { covers(pages, market) }
-  }
+  claim if result is some(pages) { is_manual_for(pages, catalog, markets) }
 
   var languages = List<Choice>()
   for market in markets {
