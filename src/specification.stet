@@ -56,31 +56,78 @@ pub spec fn has_blank(market: Market) -> Bool {
     or market.requirements.language is none
 }
 
+pub spec fn all_accept(markets: [Market], kind: Kind, part: Part) -> Bool {
+  every market in markets { is_listed(market.requirements.at(kind), part.name) }
+}
+
+// It's in the catalog at that price, they all accept it, and they don't all accept a cheaper one.
+pub spec fn is_cheapest(chosen: Choice, catalog: Catalog, markets: [Market], kind: Kind) -> Bool {
+  (any part in catalog.parts.at(kind) {
+    part.name == chosen.name and part.price == chosen.price and all_accept(markets, kind, part)
+  })
+    and every part in catalog.parts.at(kind) {
+      if all_accept(markets, kind, part) { part.price is some(price) and chosen.price <= price }
+    }
+}
+
+pub spec fn are_orders_of(listed: [Order], markets: [Market]) -> Bool {
+  listed.size == markets.size and every index, order in listed {
+    order.market == markets[index].name and markets[index].volume == order.volume
+  }
+}
+
+// It has the cheapest parts that the markets can share, and the figures that were entered.
+pub spec fn is_kettle_for(kettle: Specification, catalog: Catalog, markets: [Market]) -> Bool {
+  is_cheapest(kettle.plug, catalog, markets, :plug)
+    and is_cheapest(kettle.heater, catalog, markets, :heater)
+    and is_cheapest(kettle.label, catalog, markets, :label)
+    and is_manual_for(kettle.languages, catalog, markets)
+    and are_orders_of(kettle.orders, markets)
+    and catalog.setup_cost == kettle.setup_cost
+}
+
+// Some part of this kind suits them all, and each one that does has a price.
+pub spec fn can_choose(catalog: Catalog, markets: [Market], kind: Kind) -> Bool {
+  (any part in catalog.parts.at(kind) { all_accept(markets, kind, part) })
+    and every part in catalog.parts.at(kind) {
+      if all_accept(markets, kind, part) { part.price is not none }
+    }
+}
+
+pub spec fn has_priced_languages(catalog: Catalog, market: Market) -> Bool {
+  market.requirements.language is some(required)
+    and every name in required { catalog.price_of(:language, name) is not none }
+}
+
+// The markets have no conflict, and nothing that their kettle depends on is blank.
+pub spec fn can_be_built(catalog: Catalog, markets: [Market]) -> Bool {
+  catalog.setup_cost is not none
+    and can_choose(catalog, markets, :plug)
+    and can_choose(catalog, markets, :heater)
+    and can_choose(catalog, markets, :label)
+    and every market in markets {
+      not has_blank(market) and has_priced_languages(catalog, market)
+    }
+}
+
 // Returns none if the markets conflict, or if anything that matters to them is unknown.
 pub fn specify(catalog: Catalog, markets: [Market]) -> Specification? {
+  claim (result is not none) == can_be_built(catalog, markets)
   claim if result is some(kettle) {
     every market in markets { suits(kettle, market) }
   }
 
   claim if any market in markets { has_blank(market) } { result is none }
+  claim if result is some(kettle) { is_kettle_for(kettle, catalog, markets) }
   claim if result is some(kettle) {
     cheapest_common(catalog, markets, :plug) == kettle.plug
       and cheapest_common(catalog, markets, :heater) == kettle.heater
       and cheapest_common(catalog, markets, :label) == kettle.label
   }
 
-  claim if result is some(kettle) { is_manual_for(kettle.languages, catalog, markets) }
-
-  // Its other figures are the ones that were entered.
   claim if result is some(kettle) {
-    catalog.setup_cost == kettle.setup_cost and every language in kettle.languages {
+    every language in kettle.languages {
       catalog.price_of(:language, language.name) == language.price
-    }
-  }
-
-  claim if result is some(kettle) {
-    kettle.orders.size == markets.size and every index, order in kettle.orders {
-      order.market == markets[index].name and markets[index].volume == order.volume
     }
   }
 
@@ -95,7 +142,7 @@ pub fn specify(catalog: Catalog, markets: [Market]) -> Specification? {
 }
 
 pub fn is_common(markets: [Market], kind: Kind, part: Part) -> Bool {
-  claim result == every market in markets { is_listed(market.requirements.at(kind), part.name) }
+  claim result == all_accept(markets, kind, part)
 
   markets.all(market => market.lists(kind, part.name))
 }
@@ -103,23 +150,14 @@ pub fn is_common(markets: [Market], kind: Kind, part: Part) -> Bool {
 // A tie goes to the part that's listed first. A common part with no price might be the cheapest, so
 // then there's no answer.
 pub fn cheapest_common(catalog: Catalog, markets: [Market], kind: Kind) -> Choice? {
+  claim (result is not none) == can_choose(catalog, markets, kind)
+  claim if result is some(chosen) { is_cheapest(chosen, catalog, markets, kind) }
   claim if result is some(chosen) {
-    any part in catalog.parts.at(kind) {
-      part.name == chosen.name and part.price == chosen.price and is_common(markets, kind, part)
-    }
-  }
-
-  claim if result is some(chosen) {
-    every part in catalog.parts.at(kind) {
-      if is_common(markets, kind, part) { part.price is some(price) and chosen.price <= price }
-    }
-  }
-
-  claim if result is none {
-    (every part in catalog.parts.at(kind) { not is_common(markets, kind, part) })
-      or any part in catalog.parts.at(kind) {
-        is_common(markets, kind, part) and part.price is none
+    every index, part in catalog.parts.at(kind) {
+      if all_accept(markets, kind, part) and part.price == chosen.price {
+        any earlier in 0..=index { catalog.parts.at(kind)[earlier].name == chosen.name }
       }
+    }
   }
 
   var cheapest: Choice? = none
@@ -134,6 +172,7 @@ pub fn cheapest_common(catalog: Catalog, markets: [Market], kind: Kind) -> Choic
 }
 
 fn manual(catalog: Catalog, markets: [Market]) -> List<Choice>? {
+  claim (result is not none) == every market in markets { has_priced_languages(catalog, market) }
   claim if result is some(pages) { is_manual_for(pages, catalog, markets) }
 
   var languages = List<Choice>()
@@ -150,6 +189,9 @@ fn manual(catalog: Catalog, markets: [Market]) -> List<Choice>? {
 }
 
 fn orders(markets: [Market]) -> List<Order>? {
+  claim (result is not none) == every market in markets { market.volume is not none }
+  claim if result is some(all) { are_orders_of(all, markets) }
+
   var found = List<Order>()
   for market in markets {
     found.push(Order { market: market.name, volume: try market.volume })
