@@ -6,7 +6,9 @@ import ./catalog { Catalog, Kind, Part }
 import ./market { BuildNumber, Market }
 import ./obstacles
 import ./sample
-import ./specification { Specification, has_blank, specify, suits }
+import ./specification {
+  Specification, can_be_built, exact_cost, has_blank, is_kettle_for, specify, suits,
+}
 
 // A build exists for as long as some market has its number.
 pub type Plan {
@@ -150,6 +152,12 @@ pub fn Plan.set_price(edit self, kind: Kind, index: Size, price: Price?) {
 pub fn Plan.set_setup_cost(edit self, cost: Price?) { @catalog.setup_cost = cost }
 
 pub fn Plan.build_numbers(self) -> List<BuildNumber> {
+  claim result.all_distinct(number => number)
+  claim every market in @markets { result.has(market.build) }
+  claim every number in result {
+    any market in @markets { market.build == number }
+  }
+
   var numbers = List<BuildNumber>()
   for market in @markets { numbers.push_unique(market.build) }
   numbers.sorted()
@@ -196,6 +204,11 @@ pub data Build {
 }
 
 pub fn Plan.build(self, number: BuildNumber) -> Build {
+  claim result.number == number
+  claim result.markets == @markets.filter(market => market.build == number)
+  claim result.kettle == specify(@catalog, result.markets)
+  claim (result.kettle is not none) == can_be_built(@catalog, result.markets)
+  claim if result.kettle is some(kettle) { is_kettle_for(kettle, @catalog, result.markets) }
   claim every market in @markets {
     if market.build == number and result.kettle is some(kettle) { suits(kettle, market) }
   }
@@ -223,11 +236,27 @@ pub fn Plan.build(self, number: BuildNumber) -> Build {
   Build { number, markets, kettle, status }
 }
 
-pub fn Plan.builds(self) -> List<Build> { @build_numbers().map(number => @build(number)) }
+pub fn Plan.builds(self) -> List<Build> {
+  claim result.map(build => build.number) == @build_numbers()
+  claim every build in result { build == @build(build.number) }
+
+  @build_numbers().map(number => @build(number))
+}
+
+pub spec fn cost_if_known(kettle: Specification?) -> Int {
+  if kettle is some(known) { exact_cost(known) } else { 0 }
+}
 
 // The cost of those builds that have a specification.
 pub fn known_cost(builds: [Build]) -> Cost {
-  builds.filter_map(build => build.kettle?.total_cost()).sum()
+  claim result == builds.sum(build => cost_if_known(build.kettle))
+
+  var total: Cost = 0
+  for build in builds {
+    if build.kettle is some(kettle) { total += kettle.total_cost() }
+  }
+
+  total
 }
 
 pub fn Plan.approve(edit self, number: BuildNumber) {

@@ -45,6 +45,14 @@ test "a build goes with its last market, and its number isn't used again" {
   expect plan.build_numbers() == [1, 3, 4, 5, 6, 7, 8, 9, 11]
 }
 
+test "a number that no market has isn't a build, and has no cost" {
+  var plan = Plan.sample()
+  plan.remove_market(france)
+  number = each(2, 10)
+  expect plan.build(number).kettle is none
+  expect plan.approve(number) fails Refusal.blocked(number)
+}
+
 fn with_first_build_approved() -> Plan {
   var plan = Plan.sample()
   plan.approve(1)

@@ -99,9 +99,10 @@ pub spec fn has_priced_languages(catalog: Catalog, market: Market) -> Bool {
     and every name in required { catalog.price_of(:language, name) is not none }
 }
 
-// The markets have no conflict, and nothing that their kettle depends on is blank.
+// There are markets, they have no conflict, and nothing that their kettle depends on is blank.
 pub spec fn can_be_built(catalog: Catalog, markets: [Market]) -> Bool {
-  catalog.setup_cost is not none
+  markets.size > 0
+    and catalog.setup_cost is not none
     and can_choose(catalog, markets, :plug)
     and can_choose(catalog, markets, :heater)
     and can_choose(catalog, markets, :label)
@@ -130,6 +131,9 @@ pub fn specify(catalog: Catalog, markets: [Market]) -> Specification? {
       catalog.price_of(:language, language.name) == language.price
     }
   }
+
+  // A build that has no markets doesn't exist, so it has no setup to pay for or to save.
+  if markets.is_empty() { return none }
 
   Specification {
     plug: try cheapest_common(catalog, markets, :plug),
