@@ -18,6 +18,8 @@ table stamp(status: Status) -> Str {
   :incomplete or :conflict => "BLOCKED: can't be approved. Not for production."
 }
 
+claim every status: Status { stamp(status).contains("APPROVED") == (status is :approved) }
+
 pub fn document(plan: Plan, now: Moment) -> Html {
   sheets = plan.builds().map(build => sheet(plan, build, now))
   """

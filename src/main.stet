@@ -8,9 +8,14 @@ import terminal
 import extra/term_ui as ui
 import ./app { App }
 import ./export
+import ./plan { Plan }
+import ./screens/markets
 import ./screens/styles
 import ./storage
 import ./view
+
+// Nothing else in the program approves a build.
+claim never uses Plan.approve except [markets.approval_key]
 
 // Shows which markets can share a build of the kettle. The plan is kept in FOLDER.
 data Options { folder: cli.File }

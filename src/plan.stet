@@ -20,6 +20,7 @@ pub type Plan {
   // Numbers aren't used again, since an old one may be on a printed specification.
   next_build: BuildNumber = 1,
 }
+  claim every method except [approve, withdraw_approval] { identical(@approvals, old @approvals) }
 
 pub Plan is Json { is_saved = true }
 
@@ -38,9 +39,15 @@ pub fn Refusal.message(self) -> Text {
   }
 }
 
-pub fn Plan.new() -> Plan { Plan {} }
+pub fn Plan.new() -> Plan {
+  claim result.approvals.is_empty()
+
+  Plan {}
+}
 
 pub fn Plan.sample() -> Plan {
+  claim result.approvals.is_empty()
+
   Plan { catalog: sample.prices, markets: sample.markets, next_build: sample.next_build }
 }
 
@@ -259,11 +266,26 @@ pub fn known_cost(builds: [Build]) -> Cost {
   total
 }
 
+pub spec fn changes_only_approval(before: Plan, after: Plan, number: BuildNumber) -> Bool {
+  identical(after, Plan { ..before, approvals: after.approvals }) and every other: BuildNumber {
+    other == number or after.approvals.get(other) == before.approvals.get(other)
+  }
+}
+
 pub fn Plan.approve(edit self, number: BuildNumber) {
   claim if any market in @markets { market.build == number and has_blank(market) } { fails }
   claim if fails { identical(self, old self) }
+  claim fails == ((old self).build(number).kettle is none)
+  claim if succeeds { @approvals.get(number) == (old self).build(number).kettle }
+  claim if succeeds { @build(number).status is :approved }
+  claim changes_only_approval(old self, self, number)
 
-  @approvals[number] = specify(@catalog, @markets_in([number])) else fail Refusal.blocked(number)
+  @approvals[number] = @build(number).kettle else fail Refusal.blocked(number)
 }
 
-pub fn Plan.withdraw_approval(edit self, number: BuildNumber) { _ = @approvals.swap_remove(number) }
+pub fn Plan.withdraw_approval(edit self, number: BuildNumber) {
+  claim not @approvals.has(number)
+  claim changes_only_approval(old self, self, number)
+
+  _ = @approvals.swap_remove(number)
+}

@@ -77,6 +77,10 @@ fn requirement_keys(edit app: App, column: Column) {
 
 // Approval isn't on Enter, where one press too many after a prompt would approve a build.
 fn approval_key(edit app: App, build: Build) {
+  claim before Plan.approve(_, number) {
+    number == build.number and last ui.is_pressed(:char('y')) returned true
+  }
+
   if build.status is not :approved and ui.is_pressed(:char('y'), help: "approve") {
     app.change((edit plan) => plan.approve(build.number)) catch refusal {
       app.notice = refusal.message()
