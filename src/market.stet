@@ -8,6 +8,16 @@ pub type Requirement = List<Text>?
 
 pub type BuildNumber = Int where it >= 1
 
+// Sorts the numbers, and drops the repeats.
+pub fn each_once(numbers: [BuildNumber]) -> List<BuildNumber> {
+  claim result.all_distinct(number => number)
+  claim every number: BuildNumber { result.has(number) == numbers.has(number) }
+
+  var found = List<BuildNumber>()
+  for number in numbers { found.push_unique(number) }
+  found.sorted()
+}
+
 pub data Market {
   name: Text,
   build: BuildNumber,

@@ -1,7 +1,7 @@
 // Finds builds that would cost less as one. A search proposes groups, and `appraise` decides.
 import ./amounts { Cost }
 import ./catalog { Catalog }
-import ./market { BuildNumber, Market }
+import ./market { BuildNumber, Market, each_once }
 import ./plan { Plan }
 import ./specification { Specification, exact_cost, specify }
 
@@ -11,11 +11,13 @@ pub type Merger {
   pub readonly together: Specification,
 }
   claim exact_cost(@together) < @apart.sum(kettle => exact_cost(kettle))
+  claim @builds.all_distinct(number => number)
 
 pub fn Merger.cost_apart(self) -> Cost { cost_of_all(@apart) }
 
 pub fn Merger.saving(self) -> Cost {
   claim result > 0
+  claim result == @apart.sum(kettle => exact_cost(kettle)) - exact_cost(@together)
 
   @cost_apart() - @together.total_cost()
 }
@@ -48,9 +50,10 @@ pub fn suggest(plan: Plan) -> List<Merger> {
   found
 }
 
-fn appraise(plan: Plan, builds: [BuildNumber]) -> Merger? {
+fn appraise(plan: Plan, proposed: [BuildNumber]) -> Merger? {
   claim if result is some(merger) { is_true_of(merger, plan) }
 
+  builds = each_once(proposed)
   together = try specify(plan.catalog, plan.markets_in(builds))
   var apart = List<Specification>()
   for number in builds { apart.push(try plan.build(number).kettle) }

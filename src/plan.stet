@@ -3,7 +3,7 @@ import json { Json }
 import unicode
 import ./amounts { Cost, Price, Volume }
 import ./catalog { Catalog, Kind, Part }
-import ./market { BuildNumber, Market }
+import ./market { BuildNumber, Market, each_once }
 import ./obstacles
 import ./sample
 import ./specification {
@@ -165,9 +165,7 @@ pub fn Plan.build_numbers(self) -> List<BuildNumber> {
     any market in @markets { market.build == number }
   }
 
-  var numbers = List<BuildNumber>()
-  for market in @markets { numbers.push_unique(market.build) }
-  numbers.sorted()
+  each_once(@markets.map(market => market.build))
 }
 
 pub fn Plan.markets_in(self, builds: [BuildNumber]) -> List<Market> {
