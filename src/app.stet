@@ -1,8 +1,8 @@
-// The state of the interface. Every change to the plan goes through `change` or `undo`.
+// The state of the interface. Every change to the plan goes through `change`, `merge` or `undo`.
 import ./amounts { InvalidAmount }
 import ./field { Field }
 import ./mergers { Merger }
-import ./plan { Plan, Refusal }
+import ./plan { Plan, Refusal, known_cost }
 
 pub table Screen | key: Char | title: Str {
   markets        | '1'       | "Markets"
@@ -44,6 +44,19 @@ pub fn App.new(take plan: Plan) -> App { App { plan } }
 pub fn App.change<E>(edit self, apply: fn(edit Plan) fails E) {
   var changed = copy @plan
   apply(edit changed)
+  @commit(changed)
+}
+
+pub fn App.merge(edit self, merger: Merger) {
+  proved require mergers.is_true_of(merger, @plan)
+  claim known_cost(@plan.builds()) == known_cost((old @plan).builds()) - merger.saving()
+
+  var changed = copy @plan
+  mergers.make(edit changed, merger)
+  @commit(changed)
+}
+
+fn App.commit(edit self, take changed: Plan) {
   if changed == @plan { return }
   @earlier_plans.push(Frozen.of(@plan))
   @set_plan(changed)

@@ -8,14 +8,16 @@ import terminal
 import extra/term_ui as ui
 import ./app { App }
 import ./export
+import ./mergers
 import ./plan { Plan }
 import ./screens/markets
 import ./screens/styles
 import ./storage
 import ./view
 
-// Nothing else in the program approves a build.
+// Nothing else in the program approves a build, or merges builds.
 claim never uses Plan.approve except [markets.approval_key]
+claim never uses Plan.merge except [mergers.make]
 
 // Shows which markets can share a build of the kettle. The plan is kept in FOLDER.
 data Options { folder: cli.File }

@@ -1,9 +1,11 @@
 // Finds builds that would cost less as one. A search proposes groups, and `appraise` decides.
+part proofs/merging
+
 import ./amounts { Cost }
 import ./catalog { Catalog }
 import ./market { BuildNumber, Market, each_once }
-import ./plan { Plan }
-import ./specification { Specification, exact_cost, specify }
+import ./plan { Build, Plan, are_builds_of, cost_if_known, is_build_of, is_merged, known_cost }
+import ./specification { Choice, Specification, can_be_built, exact_cost, is_kettle_for, specify }
 
 pub type Merger {
   pub readonly builds: List<BuildNumber>,
@@ -30,11 +32,20 @@ fn cost_of_all(kettles: [Specification]) -> Cost {
   total
 }
 
+pub spec fn is_kettle_of(kettle: Specification, plan: Plan, number: BuildNumber) -> Bool {
+  markets = plan.markets.filter(market => market.build == number)
+  markets.size > 0 and specify(plan.catalog, markets) == kettle
+}
+
 // The merger compares the plan's own builds with a kettle that suits all of their markets.
 pub spec fn is_true_of(merger: Merger, plan: Plan) -> Bool {
-  specify(plan.catalog, plan.markets_in(merger.builds)) == merger.together
+  markets = plan.markets.filter(market => merger.builds.has(market.build))
+  specify(plan.catalog, markets) == merger.together
+    and can_be_built(plan.catalog, markets)
+    and is_kettle_for(merger.together, plan.catalog, markets)
     and merger.apart.size == merger.builds.size
     and (every index, number in merger.builds { plan.build(number).kettle == merger.apart[index] })
+    and (every index, number in merger.builds { is_kettle_of(merger.apart[index], plan, number) })
     and every market in plan.markets {
       if merger.builds.has(market.build) { specification.suits(merger.together, market) }
     }
@@ -58,6 +69,26 @@ fn appraise(plan: Plan, proposed: [BuildNumber]) -> Merger? {
   var apart = List<Specification>()
   for number in builds { apart.push(try plan.build(number).kettle) }
   if together.total_cost() < cost_of_all(apart) { Merger { builds, apart, together } } else { none }
+}
+
+pub fn make(edit plan: Plan, merger: Merger) {
+  proved require is_true_of(merger, plan)
+
+  spec kept = merger.builds.min() else 1
+  claim is_merged(old plan, plan, merger.builds, kept)
+
+  // The other builds keep their markets, their kettles and their approvals.
+  claim every number: BuildNumber {
+    if not merger.builds.has(number) { plan.build(number) == (old plan).build(number) }
+  } by {
+    others_stay((old plan).markets, plan.markets, merger.builds, kept, number)
+  }
+
+  claim known_cost(plan.builds()) == known_cost((old plan).builds()) - merger.saving() by {
+    total_falls(old plan, plan, merger, kept, (old plan).builds(), plan.builds())
+  }
+
+  plan.merge(merger.builds)
 }
 
 // One or more builds, and what they cost while they're separate.

@@ -73,6 +73,9 @@ test "each suggestion saves what it says, and no pair is missed" (
   for merger in suggested {
     expect Set.of(merger.builds).size == merger.builds.size
     expect model_saving(plan, merger.builds) == Int(merger.saving())
+    var merged = copy plan
+    make(edit merged, merger)
+    expect merged.build(merger.builds[0]).kettle == merger.together
   }
 
   numbers = plan.build_numbers()

@@ -185,8 +185,20 @@ pub fn Plan.split_off(edit self, index: Size) {
   @assign(index, build)
 }
 
+// The markets of `builds` now have the number `kept`, and nothing else has changed.
+pub spec fn is_merged(before: Plan, after: Plan, builds: [BuildNumber], kept: BuildNumber) -> Bool {
+  identical(after, Plan { ..before, markets: after.markets })
+    and after.markets.size == before.markets.size
+    and every index, market in before.markets {
+      after.markets[index]
+        == if builds.has(market.build) { Market { ..market, build: kept } } else { market }
+    }
+}
+
 // The merged build takes the lowest of the numbers.
 pub fn Plan.merge(edit self, builds: [BuildNumber]) {
+  claim builds.min() is some(lowest) and is_merged(old self, self, builds, lowest)
+
   kept = builds.min() else panic("a merger has builds")
   for edit market in @markets {
     if builds.has(market.build) { market.build = kept }
@@ -208,12 +220,16 @@ pub data Build {
   status: Status,
 }
 
+// It has just the markets that have its number, and the cheapest kettle for them if there is one.
+pub spec fn is_build_of(build: Build, plan: Plan) -> Bool {
+  build.markets == plan.markets.filter(market => market.build == build.number)
+    and build.kettle == specify(plan.catalog, build.markets)
+    and (build.kettle is not none) == can_be_built(plan.catalog, build.markets)
+    and if build.kettle is some(kettle) { is_kettle_for(kettle, plan.catalog, build.markets) }
+}
+
 pub fn Plan.build(self, number: BuildNumber) -> Build {
-  claim result.number == number
-  claim result.markets == @markets.filter(market => market.build == number)
-  claim result.kettle == specify(@catalog, result.markets)
-  claim (result.kettle is not none) == can_be_built(@catalog, result.markets)
-  claim if result.kettle is some(kettle) { is_kettle_for(kettle, @catalog, result.markets) }
+  claim result.number == number and is_build_of(result, self)
   claim every market in @markets {
     if market.build == number and result.kettle is some(kettle) { suits(kettle, market) }
   }
@@ -241,7 +257,17 @@ pub fn Plan.build(self, number: BuildNumber) -> Build {
   Build { number, markets, kettle, status }
 }
 
+// Every market is in exactly one of them.
+pub spec fn are_builds_of(builds: [Build], plan: Plan) -> Bool {
+  builds.all_distinct(build => build.number)
+    and (every build in builds { is_build_of(build, plan) })
+    and every market in plan.markets {
+      any build in builds { build.number == market.build }
+    }
+}
+
 pub fn Plan.builds(self) -> List<Build> {
+  claim are_builds_of(result, self)
   claim result.map(build => build.number) == @build_numbers()
   claim every build in result { build == @build(build.number) }
 

@@ -42,9 +42,11 @@ pub spec fn is_manual_for(languages: [Choice], catalog: Catalog, markets: [Marke
   (every market in markets { covers(languages, market) })
     and languages.all_distinct(language => language.name)
     and every language in languages {
-      is_required(markets, language.name) and any part in catalog.parts.language {
-        part.name == language.name and part.price == language.price
-      }
+      is_required(markets, language.name)
+        and catalog.price_of(:language, language.name) == language.price
+        and any part in catalog.parts.language {
+          part.name == language.name and part.price == language.price
+        }
     }
 }
 
@@ -124,12 +126,6 @@ pub fn specify(catalog: Catalog, markets: [Market]) -> Specification? {
     cheapest_common(catalog, markets, :plug) == kettle.plug
       and cheapest_common(catalog, markets, :heater) == kettle.heater
       and cheapest_common(catalog, markets, :label) == kettle.label
-  }
-
-  claim if result is some(kettle) {
-    every language in kettle.languages {
-      catalog.price_of(:language, language.name) == language.price
-    }
   }
 
   // A build that has no markets doesn't exist, so it has no setup to pay for or to save.

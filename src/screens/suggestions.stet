@@ -30,7 +30,7 @@ pub fn show(edit app: App, builds: [Build]) {
   chosen = suggested.value[app.merger_row]
   details(chosen, builds.filter(build => chosen.builds.has(build.number)))
   if ui.is_pressed(:enter, help: "merge") {
-    app.change((edit plan) => plan.merge(chosen.builds))
+    app.merge(chosen)
     app.notice = "Merged, which saves {cost_text(chosen.saving())}."
     app.merger_row = 0
   }
