@@ -38,10 +38,17 @@ pub type App {
     every merger in found.value { mergers.is_true_of(merger, @plan) }
   }
 
+  // A change waits to be saved until `mark_saved` is called.
+  claim every method except [mark_saved] {
+    if old @is_unsaved or @plan != old @plan { @is_unsaved }
+  }
+
 pub fn App.new(take plan: Plan) -> App { App { plan } }
 
 // Makes one step that can be undone. If `apply` fails, the plan stays as it was.
 pub fn App.change<E>(edit self, apply: fn(edit Plan) fails E) {
+  claim if fails { identical(self, old self) }
+
   var changed = copy @plan
   apply(edit changed)
   @commit(changed)

@@ -5,6 +5,7 @@ import cli
 import io
 import screen_io { ScreenIo }
 import terminal
+import unix { SignalKind }
 import extra/term_ui as ui
 import ./app { App }
 import ./export
@@ -15,9 +16,10 @@ import ./screens/styles
 import ./storage
 import ./view
 
-// Nothing else in the program approves a build, or merges builds.
+// Nothing else in the program approves a build, merges builds or counts the plan as saved.
 claim never uses Plan.approve except [markets.approval_key]
 claim never uses Plan.merge except [mergers.make]
+claim never uses App.mark_saved except [autosave]
 
 // Shows which markets can share a build of the kettle. The plan is kept in FOLDER.
 data Options { folder: cli.File }
@@ -29,6 +31,9 @@ const time_to_stop = 5s
 const retry_interval = 2s
 
 fn autosave(folder: Path, edit app: App) {
+  claim before App.mark_saved(marked) { last storage.save(folder, marked.plan) returned _ }
+  claim if app.is_unsaved { app.save_error is not none }
+
   if not app.is_unsaved { return }
   if app.save_error is not none and not ui.every("retry", retry_interval) { return }
 
@@ -52,29 +57,26 @@ fn export_if_wanted(folder: Path, edit app: App) {
 }
 
 // Takes over the terminal, runs the view until it ends, and then puts the terminal back.
-fn run_on_screen(folder: Path, edit app: App) -> ui.Ending {
+fn run_on_screen(folder: Path, edit app: App) -> (ui.Ending, SignalKind?) {
   options = ui.Options { theme: styles.theme, uses_mouse: false, uses_alt: false }
-  (ending, received) = terminal.full_screen(time_to_stop, screen => with ScreenIo = screen.io() {
+  terminal.full_screen(time_to_stop, screen => with ScreenIo = screen.io() {
     ui.run(edit app, options, (edit draft, edit provider) => with ui.View = edit provider {
       view.show(edit draft)
       autosave(folder, edit draft)
       export_if_wanted(folder, edit draft)
     })
   })
-
-  // If a signal stopped the program, it exits by that signal once main has returned.
-  if received is some(signal) { Signals.exit_with_signal(signal) }
-  ending
 }
 
-fn edit_plan(folder: Path, edit app: App) -> u8 {
-  ending = run_on_screen(folder, edit app) catch e {
-    return io.report(1, "variants: can't use the terminal: {e}")
+// Returns the exit code, and the signal that stopped the program if one did.
+fn edit_plan(folder: Path, edit app: App) -> (u8, SignalKind?) {
+  (ending, received) = run_on_screen(folder, edit app) catch e {
+    return (io.report(1, "variants: can't use the terminal: {e}"), none)
   }
 
   match ending {
-    :quit => 0
-    :interrupted => 130  // as a shell reports Ctrl-C
+    :quit => (0, received)
+    :interrupted => (130, received)  // as a shell reports Ctrl-C
   }
 }
 
@@ -85,7 +87,7 @@ fn main() -> u8 {
   plan = storage.load(folder) catch e { return io.report(1, "variants: {e.reason}") }
 
   var app = App.new(plan)
-  exit_code = edit_plan(folder, edit app)
+  (exit_code, received) = edit_plan(folder, edit app)
   if app.is_unsaved {
     storage.save(folder, app.plan) catch e {
       Console.print(storage.to_json(app.plan))
@@ -93,5 +95,7 @@ fn main() -> u8 {
     }
   }
 
+  // This comes after the last save, since a signal's exit code would hide that the save failed.
+  if received is some(signal) { Signals.exit_with_signal(signal) }
   exit_code
 }

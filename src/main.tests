@@ -31,6 +31,24 @@ fn quit(program: HostProcess) -> Int? {
   program.wait_for_exit(5s)
 }
 
+table Stop  | exit_code: Int {
+  key_q     | 0
+  ctrl_c    | 130
+  terminate | 143
+  hang_up   | 129
+}
+
+fn stop(program: HostProcess, how: Stop) {
+  match how {
+    :key_q => program.type_text("q")
+    :ctrl_c => program.type_text("\x03")
+    :terminate => program.signal(:term)
+    :hang_up => program.signal(:hup)
+  }
+
+  _ = program.wait_for_exit(10s)
+}
+
 fn saved_setup_cost() -> Price? {
   json.decode<Plan>(try read_file("kettle/plan.json")).catalog.setup_cost
 }
@@ -76,6 +94,38 @@ test "a plan that can't be saved is printed at the end" with scenarios {
     main_host().edit_disk(disk => disk.free_bytes = 0)
     press(program, "\r500\r", "NOT SAVED")
     expect quit(program) == 1 and program.terminal_output().contains(`"setup_cost": 500`)
+  })
+}
+
+test "a failed save is tried once more however the program is stopped" with scenarios {
+  scenarios.run(main, autostart: false, () => {
+    program = open_plan()
+    main_host().edit_disk(disk => disk.free_bytes = 0)
+    press(program, "\r500\r", "NOT SAVED")
+    main_host().edit_disk(disk => disk.free_bytes = 1 << 20)
+    how = each(Stop.all)
+    stop(program, how)
+    expect saved_setup_cost() == 500 and program.exit_code() == how.exit_code
+  })
+}
+
+test "a plan that can't be saved is printed however the program is stopped" with scenarios {
+  scenarios.run(main, autostart: false, () => {
+    program = open_plan()
+    main_host().edit_disk(disk => disk.free_bytes = 0)
+    press(program, "\r500\r", "NOT SAVED")
+    stop(program, each(Stop.all))
+    expect program.terminal_output().contains(`"setup_cost": 500`)
+    expect program.exit_code() == 1
+  })
+}
+
+test "an undo is saved too" with scenarios {
+  scenarios.run(main, autostart: false, () => {
+    program = open_plan()
+    press(program, "\r500\r\r0\r", "¥5,000.00")
+    press(program, "u", "¥500.00")
+    expect saved_setup_cost() == 500 and quit(program) == 0
   })
 }
 

@@ -45,7 +45,11 @@ fn damaged(detail: Str) -> Unusable {
 
 pub fn to_json(plan: Plan) -> Text { json.pretty(json.encode(plan)) + "\n" }
 
-pub fn save(folder: Path, plan: Plan) { io.save("{folder}/plan.json", to_json(plan)) }
+pub fn save(folder: Path, plan: Plan) {
+  claim if succeeds { io.save returned _ }
+
+  io.save("{folder}/plan.json", to_json(plan))
+}
 
 // Returns where the document went.
 pub fn save_export(folder: Path, document: Html) -> Path {

@@ -18,6 +18,17 @@ test "a plan reads back with its approvals, and a blank stays distinct from none
   expect load(".") == plan and load(".").build(1).status == :approved
 }
 
+test "a plan that can't be read isn't taken for an empty one" {
+  io.make_folders("plan.json")
+  expect load(".") fails Unusable { .. }
+}
+
+test "a plan that's cut short isn't taken for a smaller one" {
+  whole = to_json(Plan.sample()).trim()
+  io.save("plan.json", whole[..each(0, 1, whole.size / 2, whole.size - 1)])
+  expect load(".") fails Unusable { .. }
+}
+
 test "a damaged plan is refused, with the reason" {
   (good, bad, reason) = each(
     (`"volume": 180000`, `"volume": -1`, "volume"),
