@@ -21,6 +21,21 @@ pub type Plan {
   next_build: BuildNumber = 1,
 }
   claim every method except [approve, withdraw_approval] { identical(@approvals, old @approvals) }
+  claim every method { @next_build >= old @next_build }
+  claim every method {
+    if has_issued_numbers(old self) { has_issued_numbers(self) }
+  }
+
+// No build or approval has a number that's still to be given out.
+pub spec fn has_issued_numbers(plan: Plan) -> Bool {
+  (every market in plan.markets { market.build < plan.next_build })
+    and every number, _ in plan.approvals { number < plan.next_build }
+}
+
+// The market has a number that no build has had before.
+pub spec fn is_in_new_build(market: Market, before: Plan, after: Plan) -> Bool {
+  before.next_build <= market.build < after.next_build
+}
 
 pub Plan is Json { is_saved = true }
 
@@ -40,13 +55,13 @@ pub fn Refusal.message(self) -> Text {
 }
 
 pub fn Plan.new() -> Plan {
-  claim result.approvals.is_empty()
+  claim result.approvals.is_empty() and has_issued_numbers(result)
 
   Plan {}
 }
 
 pub fn Plan.sample() -> Plan {
-  claim result.approvals.is_empty()
+  claim result.approvals.is_empty() and has_issued_numbers(result)
 
   Plan { catalog: sample.prices, markets: sample.markets, next_build: sample.next_build }
 }
@@ -67,6 +82,8 @@ fn valid_name(typed: Str, others: [Text]) -> Text {
 
 // A file may have been edited by hand. Returns the first thing in it that no edit here could cause.
 pub fn Plan.find_damage(self) -> Text? {
+  claim if result is none { has_issued_numbers(self) }
+
   if find_bad_name(@markets.map(market => market.name)) is some(damage) { return damage }
   for kind in Kind.all {
     known = @catalog.parts.at(kind).map(part => part.name)
@@ -76,6 +93,12 @@ pub fn Plan.find_damage(self) -> Text? {
       if names.first_where(name => not known.has(name)) is some(name) {
         return "{market.name} lists the {kind.name} {name}, which isn't in the catalog."
       }
+    }
+  }
+
+  for number, _ in @approvals {
+    if number >= @next_build {
+      return "Build {number} has an approval, but isn't below next_build."
     }
   }
 
@@ -95,6 +118,10 @@ fn Plan.new_build(edit self) -> BuildNumber { replace(edit @next_build, @next_bu
 
 // The market starts blank, in a build of its own.
 pub fn Plan.add_market(edit self, typed: Str) {
+  claim if succeeds {
+    @markets.last() is some(added) and is_in_new_build(added, old self, self)
+  }
+
   name = valid_name(typed, @markets.map(market => market.name))
   build = @new_build()
   @markets.push(Market { name, build })
@@ -181,6 +208,8 @@ pub fn Plan.assign(edit self, index: Size, build: BuildNumber) {
 }
 
 pub fn Plan.split_off(edit self, index: Size) {
+  claim is_in_new_build(@markets[index], old self, self)
+
   build = @new_build()
   @assign(index, build)
 }

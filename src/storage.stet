@@ -3,7 +3,7 @@ import io
 import json
 import markup
 import system
-import ./plan { Plan }
+import ./plan { Plan, has_issued_numbers }
 
 pub data Unusable { reason: LogLine }
 
@@ -25,6 +25,8 @@ pub fn lock(folder: Path) -> io.File {
 
 // Only a missing file is an empty plan. A damaged one is refused, so that no save replaces it.
 pub fn load(folder: Path) -> Plan {
+  claim if succeeds { has_issued_numbers(result) }
+
   bytes = io.read("{folder}/plan.json") catch e {
     if e.reason is :missing { return Plan.new() }
     fail Unusable { reason: "can't read the plan: {e}" }

@@ -38,6 +38,8 @@ test "a damaged plan is refused, with the reason" {
     (`"name": "nl"`, `"name": "en"`, "en is already used"),
     (`"Austria"`, `"Germany"`, "Germany is already used"),
     (`"next_build": 10`, `"next_build": 9`, "Mexico"),
+    (`"next_build": 10`, `"next_build": 10, "markets": []`, "markets"),
+    (`"Germany"`, `"Austria "`, "is already used"),
   )
   io.save("plan.json", to_json(Plan.sample()).replace(good, bad))
   _ = load(".") catch failure {
@@ -46,4 +48,13 @@ test "a damaged plan is refused, with the reason" {
   }
 
   panic("it was loaded")
+}
+
+test "an approval that's waiting for a number that's still to be given out is refused" {
+  var plan = Plan.sample()
+  plan.split_off(1)
+  plan.approve(10)
+  plan.assign(1, 1)
+  io.save("plan.json", to_json(plan).replace(`"next_build": 11`, `"next_build": 10`))
+  expect load(".") fails Unusable { .. }
 }
