@@ -21,6 +21,8 @@ pub table InvalidAmount | message: Str {
 
 // Returns none for a blank, which means that the price is unknown.
 pub fn parse_price(typed: Str) -> Price? {
+  claim (succeeds and result is none) == typed.is_blank()
+
   if typed.is_blank() { return none }
   digits = without_commas(typed.trim()) else fail InvalidAmount.price
   amount = Yuan.read(digits) else fail InvalidAmount.price
@@ -30,6 +32,8 @@ pub fn parse_price(typed: Str) -> Price? {
 
 // Returns none for a blank, which means that the volume is unknown.
 pub fn parse_volume(typed: Str) -> Volume? {
+  claim (succeeds and result is none) == typed.is_blank()
+
   if typed.is_blank() { return none }
   digits = without_commas(typed.trim()) else fail InvalidAmount.volume
   number = digits.to_int() else fail InvalidAmount.volume

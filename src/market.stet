@@ -42,6 +42,13 @@ pub fn Market.lists(self, kind: Kind, part: Str) -> Bool {
 // Ticks a part, or takes its tick away. Without its last tick a requirement is blank again, since
 // "none" is an answer that somebody has to give on purpose.
 pub fn Market.toggle(edit self, kind: Kind, part: Str) {
+  claim @lists(kind, part) != (old self).lists(kind, part)
+  claim every other: Text {
+    other == part or @lists(kind, other) == (old self).lists(kind, other)
+  }
+
+  claim if @requirements.at(kind) is some(ticked) { not ticked.is_empty() }
+
   var names: List<Text> = @requirements.at(kind) else []
   if @lists(kind, part) { names.retain(name => name != part) } else { names.push(part) }
   @requirements.at(kind) = if names.is_empty() { none } else { names }

@@ -1,7 +1,7 @@
 // Explains why a group of markets has no specification.
 import ./catalog { Catalog, Kind, hardware }
 import ./market { Market }
-import ./specification { is_common }
+import ./specification { can_be_built, is_common }
 
 pub type Obstacle =
   // These markets have no part in common, and would have one without any one of them.
@@ -40,7 +40,23 @@ pub fn find(catalog: Catalog, markets: [Market]) -> List<Obstacle> {
   found
 }
 
+// Some market has answered, and each part of this kind is missing from somebody's answer.
+pub spec fn is_in_conflict(catalog: Catalog, markets: [Market], kind: Kind) -> Bool {
+  kind is not :language
+    and (any market in markets { market.requirements.at(kind) is not none })
+    and every part in catalog.parts.at(kind) {
+      any market in markets {
+        market.requirements.at(kind) is some(names) and not names.has(part.name)
+      }
+    }
+}
+
 pub fn conflicting_kinds(catalog: Catalog, markets: [Market]) -> List<Kind> {
+  claim every kind: Kind { result.has(kind) == is_in_conflict(catalog, markets, kind) }
+
+  // No kettle is ruled out by a conflict that isn't there.
+  claim if can_be_built(catalog, markets) { result.is_empty() }
+
   hardware.filter(kind => has_conflict(catalog, markets, kind))
 }
 

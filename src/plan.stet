@@ -270,6 +270,9 @@ pub fn Plan.build(self, number: BuildNumber) -> Build {
   claim (result.status is :approved)
     == (result.kettle is some(kettle) and @approvals.get(number) == kettle)
 
+  claim (result.status is :conflict)
+    == any kind: Kind { obstacles.is_in_conflict(@catalog, result.markets, kind) }
+
   markets = @markets_in([number])
   kettle = specify(@catalog, markets)
   status: Status = if kettle is some(current) {
