@@ -1,0 +1,135 @@
+// A plain model of a plan, written from SPEC.md and NOTES.md. It uses none of the program's rules.
+// A tick refers to a part by an id, so it doesn't depend on the part's name or position.
+import ./amounts { Price, Volume }
+import ./catalog { Catalog, Kind, Part }
+import ./market { BuildNumber, Market }
+import ./sample
+
+pub data ModelPart { id: Int, kind: Kind, name: Text, price: Price? = none }
+
+pub data ModelMarket {
+  name: Text,
+  build: BuildNumber,
+  volume: Volume? = none,
+  answered: Set<Kind> = Set(),
+  ticks: List<Int> = [],
+}
+
+// All that an approval vouches for.
+pub data Sheet { orders: List<(Text, Volume)>, parts: List<(Kind, Text, Price)>, setup_cost: Price }
+
+pub data Model {
+  setup_cost: Price?,
+  parts: List<ModelPart> = [],
+  markets: List<ModelMarket> = [],
+  approved: Map<BuildNumber, Sheet> = Map(),
+  last_build: BuildNumber,
+}
+
+pub fn Model.sample() -> Model {
+  var model = Model { setup_cost: sample.prices.setup_cost, last_build: 9 }
+  for kind in Kind.all {
+    for part in sample.prices.parts.at(kind) { model.add_part(kind, part.name, part.price) }
+  }
+
+  for market in sample.markets {
+    var added = ModelMarket { name: market.name, build: market.build, volume: market.volume }
+    for part in model.parts {
+      names = market.requirements.at(part.kind) else continue
+      _ = added.answered.add(part.kind)
+      if names.has(part.name) { added.ticks.push(part.id) }
+    }
+
+    model.markets.push(added)
+  }
+
+  model
+}
+
+pub fn Model.add_part(edit self, kind: Kind, name: Str, price: Price?) {
+  id = (@parts.map(part => part.id).max() else 0) + 1
+  @parts.push(ModelPart { id, kind, name, price })
+}
+
+pub fn Model.parts_of(self, kind: Kind) -> List<ModelPart> {
+  @parts.filter(part => part.kind == kind)
+}
+
+pub fn Model.new_build(edit self) -> BuildNumber {
+  @last_build += 1
+  @last_build
+}
+
+pub fn Model.toggle(edit self, index: Size, part: ModelPart) {
+  of_kind = @parts_of(part.kind).map(other => other.id)
+  edit market = @markets[index]
+  if market.ticks.find(part.id) is some(at) {
+    market.ticks.remove(at)
+  } else {
+    market.ticks.push(part.id)
+  }
+
+  _ = market.answered.swap_remove(part.kind)
+  if market.ticks.any(id => of_kind.has(id)) { _ = market.answered.add(part.kind) }
+}
+
+pub fn Model.clear(edit self, index: Size, kind: Kind, is_answer: Bool) {
+  of_kind = @parts_of(kind).map(part => part.id)
+  edit market = @markets[index]
+  market.ticks.retain(id => not of_kind.has(id))
+  _ = market.answered.swap_remove(kind)
+  if is_answer { _ = market.answered.add(kind) }
+}
+
+// This is none if the build is blocked.
+pub fn Model.sheet(self, number: BuildNumber) -> Sheet? {
+  members = @markets.filter(market => market.build == number)
+  if members.is_empty() or members.any(market => market.answered.size < 4) { return none }
+
+  var sheet = Sheet { orders: [], parts: [], setup_cost: try @setup_cost }
+  for market in members { sheet.orders.push((market.name, try market.volume)) }
+  for kind in [Kind.plug, :heater, :label] {
+    var common = List<(Kind, Text, Price)>()
+    for part in @parts_of(kind) {
+      if members.all(market => market.ticks.has(part.id)) {
+        common.push((kind, part.name, try part.price))
+      }
+    }
+
+    sheet.parts.push(try common.sorted_by(((_, _, price)) => price.units).first())
+  }
+
+  for part in @parts_of(:language).sorted_by(language => language.name[..]) {
+    if members.any(market => market.ticks.has(part.id)) {
+      sheet.parts.push((:language, part.name, try part.price))
+    }
+  }
+
+  sheet
+}
+
+pub fn Model.is_approved(self, number: BuildNumber) -> Bool {
+  @sheet(number) is some(sheet) and @approved.get(number) == sheet
+}
+
+pub fn Model.catalog(self) -> Catalog {
+  var catalog = Catalog { setup_cost: @setup_cost }
+  for part in @parts {
+    catalog.parts.at(part.kind).push(Part { name: part.name, price: part.price })
+  }
+
+  catalog
+}
+
+pub fn Model.plan_markets(self) -> List<Market> {
+  @markets.map(modeled => {
+    var market = Market { name: modeled.name, build: modeled.build, volume: modeled.volume }
+    for kind in modeled.answered {
+      parts = @parts_of(kind)
+      market.requirements.at(kind) =
+        modeled.ticks.flat_map(id => { parts.filter(part => part.id == id).map(part => part.name) })
+    }
+
+    market
+  })
+}
