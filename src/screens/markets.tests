@@ -1,4 +1,4 @@
-import /src/typist { clear, down, on_sample, right, type_into }
+import /src/typist { clear, down, on_sample, right, type_into, up }
 
 test "a plan can be entered and approved from an empty table" {
   parts = "pA\r2\r {right}p100V\r10\r {right}pPSE\r0.5\r {right}"
@@ -35,6 +35,19 @@ test "a conflict is explained as soon as it's made" {
 test "an approval ends when it's withdrawn, or when the build changes" {
   expect on_sample("yw").screen.contains("Build 1: not approved")
   expect on_sample("y{down}v0\r").screen.contains("Build 1: changed since approval")
+}
+
+test "y and w act on the selected market's build alone" {
+  expect on_sample("{down}y").app.plan.approvals.keys() == [1]
+  expect on_sample("y{down}{down}y{down}y{up}w").app.plan.approvals.keys().sorted() == [1, 3]
+
+  // France has the third row, until it's moved to the sixth build.
+  moved = on_sample("{down}{down}m{down.repeat(4)}\r{up.repeat(4)}y")
+  expect moved.app.plan.markets[2].build == 6 and moved.app.plan.approvals.keys() == [1]
+}
+
+test "a y that's typed in a prompt, or on another screen, approves nothing" {
+  expect on_sample(each("ry\r", "aItaly\r", "my", "2y", "3y", "4y")).app.plan.approvals.is_empty()
 }
 
 test "markets can be renamed, and deleted down to none" {

@@ -20,3 +20,9 @@ test "a part can be renamed, but not deleted while it's ticked" {
   expect after.screen.contains("Schuko") and after.screen.contains("Germany has it ticked")
   expect type_into(Plan.new(), "2{down}aG\r\r{down}d").app.plan == Plan.new()
 }
+
+test "Enter sets the selected part's price, and a blank makes it unknown" {
+  on_plug_g = "2" + typist.down.repeat(3) + "\r" + typist.clear
+  expect on_sample(on_plug_g + "4.75\r").app.plan.catalog.price_of(:plug, "G") == 4.75
+  expect on_sample(on_plug_g + "\r").screen.contains("+ 3 unknown")
+}

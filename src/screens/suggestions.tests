@@ -12,6 +12,12 @@ test "a merger takes its saving off the total" {
   expect on_sample("4\r\r\r").app.plan.build_numbers() == [1, 2, 4, 6, 7, 8, 9]
 }
 
+test "Enter makes the selected merger, and announces its saving" {
+  after = on_sample("4{typist.down}\r")
+  expect after.app.plan.build_numbers() == [1, 2, 4, 5, 6, 7, 8, 9]
+  expect after.screen.contains("saves ¥18,000.00.") and after.screen.contains("¥17,160,490.00")
+}
+
 test "the suggestions follow each change and each undo" {
   expect not on_sample("4\r").screen.contains("Britain + Ireland")
   expect on_sample("4\ru").screen.contains("Britain + Ireland")
