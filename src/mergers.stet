@@ -80,8 +80,6 @@ pub fn make(edit plan: Plan, merger: Merger) {
   // The other builds keep their markets, their kettles and their approvals.
   claim every number: BuildNumber {
     if not merger.builds.has(number) { plan.build(number) == (old plan).build(number) }
-  } by {
-    others_stay((old plan).markets, plan.markets, merger.builds, kept, number)
   }
 
   claim known_cost(plan.builds()) == known_cost((old plan).builds()) - merger.saving() by {

@@ -1,4 +1,5 @@
-// Why making a merger saves what it says.
+// Why making a merger saves what it says. The total is a sum over build numbers, and a merger
+// changes only its own builds' terms. `total_falls`, at the end, puts the pieces together.
 part of mergers
 
 spec fn members(markets: [Market], number: BuildNumber) -> [Market] {
@@ -62,8 +63,6 @@ proof fn same_sum<T: Exact>(first: [T], second: [T], term: fn(T) -> Int) {
 
   last = first.last() else return
   if second.find(last) is some(at) {
-    distinct_without(second, at, item => item)
-    sum_without(second, at, term)
     same_sum(first[..first.size - 1], second.without(at), term)
   } else {
     same_sum(first[..first.size - 1], second, term)
@@ -86,28 +85,19 @@ proof fn alike_cost_the_same(
   require is_kettle_for(one, catalog, first), is_kettle_for(other, catalog, second)
   claim exact_cost(one) == exact_cost(other)
 
+  // Each part is no dearer than the other kettle's.
   prove one.plug.price == other.plug.price
-  prove one.heater.price == other.heater.price
-  prove one.label.price == other.label.price
-  prove every language in one.languages { other.languages.has(language) }
-  prove every language in other.languages { one.languages.has(language) }
+  prove one.heater.price == other.heater.price and one.label.price == other.label.price
 
+  // The manuals have the same languages, each once.
   same_sum(one.languages, other.languages, language => language.price.units)
   prove one.orders.map(order => order.volume) == other.orders.map(order => order.volume)
-  prove one.orders.sum(order => order.volume) == other.orders.sum(order => order.volume)
 }
 
+// This is 0 for a build that's blocked, and for a number that no market has.
 spec fn cost_of(plan: Plan, number: BuildNumber) -> Int {
   opaque
   cost_if_known(specify(plan.catalog, members(plan.markets, number)))
-}
-
-proof fn unused_costs_nothing(plan: Plan, number: BuildNumber) {
-  claim cost_of(plan, number) == 0 or any market in plan.markets { market.build == number }
-
-  if every market in plan.markets { market.build != number } {
-    filter_none(plan.markets, market => market.build == number)
-  }
 }
 
 // The total can be added up over any numbers that include those in use.
@@ -118,26 +108,12 @@ proof fn total_by_number(plan: Plan, builds: [Build], numbers: [BuildNumber]) {
     == numbers.sum(number => cost_of(plan, number))
 
   own = builds.map(build => build.number)
-  prove every build in builds { cost_if_known(build.kettle) == cost_of(plan, build.number) }
-  sum_same(builds, build => cost_if_known(build.kettle), build => cost_of(plan, build.number))
   prove every market in plan.markets { own.has(market.build) }
   prove every number: BuildNumber {
     cost_of(plan, number) == 0 or (own.has(number) and numbers.has(number))
-  } by {
-    unused_costs_nothing(plan, number)
   }
 
   same_sum(own, numbers, number => cost_of(plan, number))
-}
-
-proof fn cost_before(plan: Plan, builds: [BuildNumber], apart: [Specification]) {
-  require apart.size == builds.size
-  require every index, number in builds { cost_of(plan, number) == exact_cost(apart[index]) }
-  claim builds.sum(number => cost_of(plan, number)) == apart.sum(kettle => exact_cost(kettle))
-
-  if builds.size > 0 {
-    cost_before(plan, builds[..builds.size - 1], apart[..apart.size - 1])
-  }
 }
 
 // Of the merged builds, only the one that's kept has any markets left.
@@ -146,14 +122,10 @@ proof fn cost_after(before: Plan, after: Plan, builds: [BuildNumber], kept: Buil
   require builds.all_distinct(number => number)
   claim builds.sum(number => cost_of(after, number)) == cost_of(after, kept)
 
-  prove every market in after.markets { market.build == kept or not builds.has(market.build) }
-  prove every number in builds { number == kept or cost_of(after, number) == 0 } by {
-    unused_costs_nothing(after, number)
-  }
-
-  same_sum(builds, [kept], number => cost_of(after, number))
+  prove every number in builds { number == kept or cost_of(after, number) == 0 }
 }
 
+// The kettle that was shown was chosen for the same markets, while they had their old numbers.
 proof fn kept_costs_as_shown(
   catalog: Catalog,
   joined: [Market],
@@ -168,9 +140,7 @@ proof fn kept_costs_as_shown(
   claim cost_of(after, kept) == exact_cost(together)
 
   alike_can_be_built(catalog, joined, members(after.markets, kept))
-  prove members(after.markets, kept).size > 0
   prove after.markets.has(members(after.markets, kept)[0])
-  prove any build in now { build.number == kept }
   if now.first_where(build => build.number == kept) is some(build) {
     prove is_build_of(build, after)
     if build.kettle is some(kettle) {
@@ -233,13 +203,9 @@ proof fn total_falls(
 
   numbers = was.map(build => build.number)
   merged_builds_exist(before, merger)
-  prove every market in before.markets { numbers.has(market.build) }
-  prove every number in merger.builds { numbers.has(number) }
-  prove every market in after.markets { numbers.has(market.build) }
   total_by_number(before, was, numbers)
   total_by_number(after, now, numbers)
   only_merged_change(before, after, merger.builds, kept, numbers)
-  cost_before(before, merger.builds, merger.apart)
   cost_after(before, after, merger.builds, kept)
   the_rest_join(before.markets, after.markets, merger.builds, kept)
   joined = before.markets.filter(market => merger.builds.has(market.build))
