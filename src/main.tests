@@ -77,6 +77,20 @@ test "a second copy is kept out until the first has quit" with scenarios {
   })
 }
 
+test "of two copies that start at once, just one gets the plan" with scenarios {
+  scenarios.run(main, autostart: false, () => {
+    copies = [
+      start_command("kettle", has_terminal: true),
+      start_command("kettle", has_terminal: true),
+    ]
+    expect becomes_true(1s, () => copies.any(program => program.exit_code() == 1))
+    winner =
+      copies.first_where(program => program.exit_code() is none) else panic("both were kept out")
+    press(winner, "2\r500\r", "¥500.00")
+    expect quit(winner) == 0 and saved_setup_cost() == 500
+  })
+}
+
 test "a failed save is shown, and tried again" with scenarios {
   scenarios.run(main, autostart: false, () => {
     program = open_plan()

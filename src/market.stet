@@ -36,6 +36,8 @@ pub fn Market.is_blank(self, kind: Kind) -> Bool { @requirements.at(kind) is non
 
 // Whether the market accepts this part, or requires this language.
 pub fn Market.lists(self, kind: Kind, part: Str) -> Bool {
+  claim result == (@requirements.at(kind) is some(ticked) and ticked.has(part))
+
   @requirements.at(kind) is some(names) and names.any(name => name == part)
 }
 
