@@ -3,7 +3,8 @@ import json
 import tasks
 import extra/tui
 import server/scenarios {
-  HostProcess, becomes_true, main_host, read_file, run_command, start_command, write_file,
+  HostProcess, becomes_true, main_host, read_file, remove_file, run_command, start_command,
+  write_file,
 }
 import ./amounts { Price }
 import ./plan { Plan }
@@ -88,6 +89,21 @@ test "of two copies that start at once, just one gets the plan" with scenarios {
       copies.first_where(program => program.exit_code() is none) else panic("both were kept out")
     press(winner, "2\r500\r", "¥500.00")
     expect quit(winner) == 0 and saved_setup_cost() == 500
+  })
+}
+
+test "a copy that has lost its lock doesn't save over a colleague's work" with scenarios {
+  scenarios.run(main, autostart: false, () => {
+    first = open_plan()
+    remove_file("kettle/.lock")  // as when the folder is renamed, or restored from a backup
+    second = open_plan()
+    press(second, "\r500\r", "¥500.00")
+    expect quit(second) == 0
+
+    press(first, "\r700\r", "¥700.00")
+    expect saved_setup_cost() == 500 and screen(first).contains("NOT SAVED")
+    expect quit(first) == 1 and first.terminal_output().contains(`"setup_cost": 700`)
+    expect saved_setup_cost() == 500
   })
 }
 
