@@ -8,6 +8,7 @@ import server/scenarios {
 }
 import ./amounts { Price }
 import ./plan { Plan }
+import ./typist { clear }
 
 fn screen(program: HostProcess) -> Text {
   var pane = tui.Pane.new(80, 24, 0)
@@ -104,6 +105,46 @@ test "a copy that has lost its lock doesn't save over a colleague's work" with s
     expect saved_setup_cost() == 500 and screen(first).contains("NOT SAVED")
     expect quit(first) == 1 and first.terminal_output().contains(`"setup_cost": 700`)
     expect saved_setup_cost() == 500
+  })
+}
+
+// What can happen to plan.json while the program is open.
+type Event = own_change | other_plan | half_edited_by_hand | deleted | put_back
+
+test "every change is saved, unless that would replace what somebody else wrote" (
+  events: [Event; 6],
+) with scenarios {
+  scenarios.run(main, autostart: false, () => {
+    program = open_plan()
+    var theirs: Text? = none, ours = storage.to_json(Plan.new()), is_waiting = false, entered = 0
+    for event in events {
+      match event {
+        :own_change => {
+          (entered, is_waiting) = (entered + 1, true)
+          press(program, "\r{clear}{entered}\r", "¥{entered}.00")
+        }
+        :other_plan => theirs = storage.to_json(Plan.sample())
+        :half_edited_by_hand => theirs = ours.replace(",", "")
+        :deleted | :put_back => theirs = none
+      }
+
+      if event is :deleted { remove_file("kettle/plan.json") }
+      if event is :put_back { write_file("kettle/plan.json", ours) }
+      if event is not :own_change and theirs is some(text) { write_file("kettle/plan.json", text) }
+
+      _ = tasks.sleep(retry_interval + 1s)
+      if theirs is not none {
+        expect read_file("kettle/plan.json") == theirs
+      } else if replace(edit is_waiting, false) {
+        expect saved_setup_cost()?.units == entered * 10_000
+        ours = read_file("kettle/plan.json") else panic("it was just read")
+      }
+
+      expect screen(program).contains("NOT SAVED") == is_waiting
+    }
+
+    expect quit(program) == if is_waiting { 1 } else { 0 }
+    if theirs is not none { expect read_file("kettle/plan.json") == theirs }
   })
 }
 
