@@ -3,6 +3,7 @@ import ./amounts { InvalidAmount }
 import ./field { Field }
 import ./mergers { Merger }
 import ./plan { Plan, Refusal, known_cost }
+import ./storage { OwnVersions }
 
 pub table Screen | key: Char | title: Str {
   markets        | '1'       | "Markets"
@@ -19,6 +20,7 @@ pub type App {
   // The search can be slow, so its answer is kept until the plan changes.
   found_mergers: Frozen<List<Merger>>? = none,
   pub readonly is_unsaved: Bool = false,
+  pub own_versions: OwnVersions,
   pub save_error: Text? = none,
   pub wants_export: Bool = false,
   pub screen: Screen = :markets,
@@ -43,7 +45,7 @@ pub type App {
     if old @is_unsaved or @plan != old @plan { @is_unsaved }
   }
 
-pub fn App.new(take plan: Plan) -> App { App { plan } }
+pub fn App.new(take plan: Plan) -> App { App { own_versions: OwnVersions.new(plan), plan } }
 
 // Makes one step that can be undone. If `apply` fails, the plan stays as it was.
 pub fn App.change<E>(edit self, apply: fn(edit Plan) fails E) {

@@ -5,7 +5,6 @@ import ./catalog { Kind }
 import ./export
 import ./model { Model, ModelMarket, Sheet }
 import ./specification { Specification }
-import ./storage
 import ./typist
 
 // Steps keep to a few markets, parts, names and figures, so that they often meet. The sample's

@@ -37,7 +37,7 @@ fn autosave(folder: Path, edit app: App) {
   if not app.is_unsaved { return }
   if app.save_error is not none and not ui.every("retry", retry_interval) { return }
 
-  storage.save(folder, app.plan) catch e {
+  storage.save(folder, app.plan, edit app.own_versions) catch e {
     app.save_error = "{e}"
     return
   }
@@ -89,7 +89,7 @@ fn main() -> u8 {
   var app = App.new(plan)
   (exit_code, received) = edit_plan(folder, edit app)
   if app.is_unsaved {
-    storage.save(folder, app.plan) catch e {
+    storage.save(folder, app.plan, edit app.own_versions) catch e {
       Console.print(storage.to_json(app.plan))
       return io.report(1, "variants: can't save the plan, so it's printed above: {e}")
     }

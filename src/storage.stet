@@ -47,10 +47,40 @@ fn damaged(detail: Str) -> Unusable {
 
 pub fn to_json(plan: Plan) -> Text { json.pretty(json.encode(plan)) + "\n" }
 
-pub fn save(folder: Path, plan: Plan) {
-  claim if succeeds { io.save returned _ }
+// What this run may have left in plan.json: the plan that it last loaded or saved, and those that
+// it has tried to save since, because a save can fail after it has replaced the file.
+pub type OwnVersions { plans: List<Frozen<Plan>> }
 
-  io.save("{folder}/plan.json", to_json(plan))
+pub fn OwnVersions.new(loaded: Plan) -> OwnVersions { OwnVersions { plans: [Frozen.of(loaded)] } }
+
+fn OwnVersions.has(self, contents: [u8]) -> Bool {
+  found = json.decode_saved<Plan>(contents) catch _ { return false }
+  @plans.any(plan => plan.value == found)
+}
+
+pub data ChangedElsewhere {}
+
+pub ChangedElsewhere is Shown {
+  fn text(self) -> LogLine {
+    "somebody else has changed plan.json. Start again to see their plan."
+  }
+}
+
+// The screen stands still for this long if another copy is in the middle of a save.
+const longest_wait = 1s
+
+// It replaces only this run's own work. The lock isn't enough for that, since it doesn't stop an
+// editor, and it's left behind when the folder is renamed or restored from a backup.
+pub fn save(folder: Path, plan: Plan, edit own: OwnVersions) {
+  claim if succeeds { io.update returned _ }
+
+  own.plans.push_unique(Frozen.of(plan))
+  io.update("{folder}/plan.json", wait: longest_wait, found => {
+    if found is some(contents) and not own.has(contents) { fail ChangedElsewhere {} }
+    to_json(plan).into_bytes()
+  })
+
+  own = OwnVersions.new(plan)
 }
 
 // Returns where the document went.

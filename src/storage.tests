@@ -14,8 +14,33 @@ test "a plan reads back with its approvals, and a blank stays distinct from none
   plan.set_blank(3, :language)
   plan.set_volume(4, none)
   plan.set_price(:plug, 4, none)
-  save(".", plan)
+  var own = OwnVersions.new(Plan.new())
+  save(".", plan, edit own)
   expect load(".") == plan and load(".").build(1).status == :approved
+}
+
+test "a save that fails at any point doesn't stop the next one" {
+  var plan = Plan.sample(), own = OwnVersions.new(Plan.new())
+  save(".", plan, edit own)
+  plan.approve(1)
+  Fs.syncs_before_failure = each(0, 1)  // The second sync comes after the file is replaced.
+  expect save(".", plan, edit own) fails io.Error { .. }
+
+  Fs.syncs_before_failure = none
+  plan.approve(2)
+  save(".", plan, edit own)
+  expect load(".") == plan
+}
+
+test "a backup that's restored isn't saved over, even if this run wrote it" {
+  var plan = Plan.sample(), own = OwnVersions.new(Plan.new())
+  save(".", plan, edit own)
+  backup = io.read("plan.json")
+  plan.approve(1)
+  save(".", plan, edit own)
+  io.save("plan.json", backup)
+  expect save(".", plan, edit own) fails ChangedElsewhere {}
+  expect load(".") == Plan.sample()
 }
 
 test "a plan that can't be read isn't taken for an empty one" {
