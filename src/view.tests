@@ -1,5 +1,5 @@
 import ./plan { Plan }
-import ./typist { clear, on_sample }
+import ./typist { clear, down, on_sample, right, type_into }
 
 test "the total says how many builds it leaves out" {
   expect on_sample("").screen.contains("9 builds: ¥17,178,490.00 + 1 unknown")
@@ -30,4 +30,20 @@ test "whatever is pressed, the plan stays sound, and undo brings back the first 
 
   for _ in choices { app.undo() }
   expect app.plan == first
+}
+
+test "all three conflicts of two markets with ordinary names are explained" {
+  var plan = Plan.sample()
+  plan.rename_market(0, "Federal Republic of Germany")
+  plan.rename_market(7, "United States of America")
+  screen = type_into(plan, each("3" + right.repeat(7), "m" + down.repeat(6) + "\r")).screen
+  expect screen.contains("No common label") and screen.contains("UL or cULus.")
+}
+
+test "a market can be told from one whose name starts the same way" {
+  var plan = Plan.sample()
+  plan.rename_market(0, "United States (retail)")
+  plan.rename_market(1, "United States (hotels)")
+  expect type_into(plan, "").screen.contains("(retail)")
+  expect type_into(plan, down).screen.contains("(hotels)")
 }
