@@ -1,4 +1,10 @@
+import ./catalog { Kind }
+import ./market { Market }
+import ./mergers
+import ./obstacles
 import ./plan { Plan }
+import ./sample
+import ./specification { specify }
 import ./typist { clear, down, on_sample, right, type_into }
 
 test "the total says how many builds it leaves out" {
@@ -46,4 +52,59 @@ test "a market can be told from one whose name starts the same way" {
   plan.rename_market(1, "United States (hotels)")
   expect type_into(plan, "").screen.contains("(retail)")
   expect type_into(plan, down).screen.contains("(hotels)")
+}
+
+type Padding = Int where 0 <= it <= 30
+type SampleMarket = Int where 0 <= it <= 9
+
+// The sample, with names that differ only at their ends.
+fn with_long_names(padding: Padding) -> Plan {
+  var plan = Plan.sample()
+  start = "x".repeat(padding)
+  for index, market in sample.markets { plan.rename_market(index, start + market.name) }
+  for kind in Kind.all {
+    for index, part in sample.prices.parts.at(kind) {
+      plan.rename_part(kind, index, start + part.name)
+    }
+  }
+
+  plan
+}
+
+// The text may be wrapped over several rows of a panel.
+fn expect_readable(plan: Plan, keys: Str, texts: [Text]) {
+  shown = type_into(plan, keys, (80, 60)).screen.replace("│", "").words().list().join("")
+  for text in texts { expect shown.contains(text.words().list().join("")) }
+}
+
+fn explanations(plan: Plan, markets: [Market]) -> List<Text> {
+  if specify(plan.catalog, markets) is some(kettle) { return [kettle.describe()] }
+  obstacles.find(plan.catalog, markets).map(obstacle => obstacle.describe())
+}
+
+test "on a tall screen, whatever is selected is named and explained in full" (
+  padding: Padding,
+  other: SampleMarket,
+) {
+  var plan = with_long_names(padding)
+  expect_readable(plan, "4{down}", [mergers.suggest(plan)[1].together.describe()])
+  expect_readable(plan, "2", plan.catalog.parts.plug.map(part => part.name))
+
+  plan.assign(other, 1)
+  pair = Set.of([0, other]).keys().map(index => plan.markets[index])
+  expect_readable(plan, "3" + right.repeat(other), explanations(plan, pair))
+  expect_readable(plan, "", explanations(plan, plan.markets_in([1])) + [plan.markets[0].name])
+}
+
+test "a long explanation leaves room for the table and for a failed save" {
+  var plan = Plan.sample()
+  for index in 0..plan.markets.size {
+    plan.assign(index, 1)
+    for kind in Kind.all { plan.set_blank(index, kind) }
+  }
+
+  var app = App.new(plan), session = ui.Session.new((80, 24))
+  app.save_error = "the disk is full"
+  screen = session.render((edit provider) => with ui.View = edit provider { show(edit app) }).text()
+  expect screen.contains("Belgium    20,000") and screen.contains("NOT SAVED")
 }
