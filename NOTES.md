@@ -24,6 +24,7 @@
 - A blocked build is left out of the total and of the mergers, and both say so.
 - An export has every build, stamped APPROVED, DRAFT or BLOCKED, and the time in UTC. It replaces the last export, and doesn't follow later changes.
 - Names of markets, and of the parts of one kind, must differ by more than case. A part can't be deleted while a market has it ticked.
+- The panel that explains the selection grows to half of the screen. What still doesn't fit ends in …, and the export has it all for each build.
 - Undo goes back as far as the start of the run.
 - Only one copy of the program can have a folder open. It refuses a damaged plan.json, including one with a build or an approval whose number hasn't been given out yet. Edit that by hand only while the program is closed.
 - A save fails if plan.json has been changed from outside: by hand, from a backup, or by a second copy that got in because the folder or its .lock was replaced. The two plans aren't combined. A plan.json that has been deleted is written again.

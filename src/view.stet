@@ -23,12 +23,12 @@ pub fn show(edit app: App) {
     height: :fixed(1),
     (width, _) => ui.label(unicode.pad_start(" {totals(builds)} ─", width, '─')),
   )
-  match app.screen {
-    :markets => markets.show(edit app, builds)
-    :prices => prices.show(edit app)
-    :pairs => pairs.show(edit app)
-    :suggestions => suggestions.show(edit app, builds)
-  }
+  ui.with_size((columns, rows) => match app.screen {
+    :markets => markets.show(edit app, builds, rows)
+    :prices => prices.show(edit app, columns)
+    :pairs => pairs.show(edit app, rows)
+    :suggestions => suggestions.show(edit app, builds, rows)
+  })
 
   if ui.is_pressed(:char('x'), help: "export") { app.wants_export = true }
   if ui.is_pressed(:char('u'), help: "undo") { app.undo() }

@@ -107,4 +107,5 @@ test "a long explanation leaves room for the table and for a failed save" {
   app.save_error = "the disk is full"
   screen = session.render((edit provider) => with ui.View = edit provider { show(edit app) }).text()
   expect screen.contains("Belgium    20,000") and screen.contains("NOT SAVED")
+  expect screen.contains("…│")
 }

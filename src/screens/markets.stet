@@ -5,14 +5,13 @@ import /src/app { App }
 import /src/catalog { Catalog }
 import /src/obstacles
 import /src/plan { Build, Plan }
+import ./detail_panel
 import ./move_dialog
 import ./sideways
 import ./styles
 import ./ticks { Column }
 
-const detail_rows = 3
-
-pub fn show(edit app: App, builds: [Build]) {
+pub fn show(edit app: App, builds: [Build], rows: Size) {
   if builds.is_empty() { return welcome(edit app) }
 
   columns = ticks.columns_of(app.plan.catalog)
@@ -20,12 +19,11 @@ pub fn show(edit app: App, builds: [Build]) {
   ticks.show(edit app, builds, columns)
   ticks.legend(columns[app.column])
 
-  build = app.plan.build(app.plan.markets[app.market].build)
-  ui.panel(
-    "Build {build.number}",
-    height: :fixed(detail_rows + 2),
-    () => details(app.plan.catalog, build),
-  )
+  // The title names the selected market, whose name may be cut short in the table.
+  market = app.plan.markets[app.market]
+  build = app.plan.build(market.build)
+  title = "{market.name}, in build {build.number}"
+  detail_panel.show(title, rows, () => details(app.plan.catalog, build))
   requirement_keys(edit app, columns[app.column])
   approval_key(edit app, build)
   market_keys(edit app)

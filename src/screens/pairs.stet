@@ -7,13 +7,14 @@ import /src/catalog { Catalog, Kind }
 import /src/market { Market }
 import /src/obstacles
 import /src/specification { specify }
+import ./detail_panel
 import ./sideways
 import ./styles
 
 // Wide enough for "PHL".
 const cell_width = 3
 
-pub fn show(edit app: App) {
+pub fn show(edit app: App, rows: Size) {
   plan = app.plan
   if plan.markets.size < 2 {
     ui.text("There's nothing to compare until the plan has two markets.")
@@ -26,7 +27,7 @@ pub fn show(edit app: App) {
     "✓ can share  P plug, H heater or L label forces another build  ? unknown",
     style: styles.muted,
   )
-  details(plan.catalog, plan.markets[app.market], plan.markets[app.other_market])
+  details(plan.catalog, plan.markets[app.market], plan.markets[app.other_market], rows)
 }
 
 fn grid(edit app: App) {
@@ -79,9 +80,9 @@ fn verdict(catalog: Catalog, first: Market, second: Market) -> Run {
   }
 }
 
-fn details(catalog: Catalog, first: Market, second: Market) {
+fn details(catalog: Catalog, first: Market, second: Market, rows: Size) {
   pair: List<Market> = if first.name == second.name { [first] } else { [first, second] }
-  ui.panel(pair.map(market => market.name).join(" and "), height: :fixed(5), () => {
+  detail_panel.show(pair.map(market => market.name).join(" and "), rows, () => {
     if specify(catalog, pair) is some(kettle) {
       ui.text(kettle.describe())
     } else {

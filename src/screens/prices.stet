@@ -1,9 +1,14 @@
 // The setup cost, and the parts with their prices.
+import unicode
 import extra/term_ui as ui
 import /src/amounts { Price, price_text }
 import /src/app { App }
 import /src/catalog { Catalog, Kind }
 import ./styles
+
+const indent = "  "
+const usual_title_width = 30
+const figure_width = 20
 
 type Row = setup_cost | heading(Kind) | part(kind: Kind, index: Size)
 
@@ -17,10 +22,26 @@ fn rows_of(catalog: Catalog) -> List<Row> {
   rows
 }
 
-pub fn show(edit app: App) {
+// Long names widen their column, as far as leaves room for the figures and a scrollbar.
+fn title_width(catalog: Catalog, columns: Size) -> Size {
+  var width: Size = usual_title_width
+  for kind in Kind.all {
+    for part in catalog.parts.at(kind) {
+      width = max(width, unicode.display_width(indent + part.name))
+    }
+  }
+
+  min(width, max(columns - figure_width - 1, 0))
+}
+
+pub fn show(edit app: App, columns: Size) {
   rows = rows_of(app.plan.catalog)
+  width = title_width(app.plan.catalog, columns)
   app.price_row = ui.list("prices", rows.size, app.price_row, row => {
-    ui.column(style: styles.of_row(row == app.price_row), () => draw(app.plan.catalog, rows[row]))
+    ui.column(
+      style: styles.of_row(row == app.price_row),
+      () => draw(app.plan.catalog, rows[row], width),
+    )
   })
 
   match rows[app.price_row] {
@@ -46,22 +67,22 @@ fn delete(edit app: App, kind: Kind, index: Size) {
   }
 }
 
-fn draw(catalog: Catalog, row: Row) {
+fn draw(catalog: Catalog, row: Row, width: Size) {
   match row {
-    :setup_cost => priced_line("Setup of each build", catalog.setup_cost)
+    :setup_cost => priced_line("Setup of each build", catalog.setup_cost, width)
     :heading(kind) => ui.label("{kind.title}s, per kettle", style: styles.heading)
     :part(kind, index) => {
       part = catalog.parts.at(kind)[index]
-      priced_line("  {part.name}", part.price)
+      priced_line(indent + part.name, part.price, width)
     }
   }
 }
 
-fn priced_line(title: Str, price: Price?) {
+fn priced_line(title: Str, price: Price?, width: Size) {
   ui.row(() => {
-    ui.label(title, width: :fixed(30))
+    ui.label(title, width: :fixed(width))
     style = if price is none { styles.unknown } else { styles.plain }
     figure = price.map(known => price_text(known)) else "unknown"
-    ui.label(figure, style: style, align: :right, width: :fixed(20))
+    ui.label(figure, style: style, align: :right, width: :fixed(figure_width))
   })
 }

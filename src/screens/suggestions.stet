@@ -5,9 +5,10 @@ import /src/app { App }
 import /src/market { names_of }
 import /src/mergers { Merger }
 import /src/plan { Build, Plan }
+import ./detail_panel
 import ./styles
 
-pub fn show(edit app: App, builds: [Build]) {
+pub fn show(edit app: App, builds: [Build], rows: Size) {
   suggested = app.suggestions()
   blocked = builds.filter(build => build.kettle is none)
   if not blocked.is_empty() {
@@ -28,7 +29,7 @@ pub fn show(edit app: App, builds: [Build]) {
   })
 
   chosen = suggested.value[app.merger_row]
-  details(chosen, builds.filter(build => chosen.builds.has(build.number)))
+  details(chosen, builds.filter(build => chosen.builds.has(build.number)), rows)
   if ui.is_pressed(:enter, help: "merge") {
     app.merge(chosen)
     app.notice = "Merged, which saves {cost_text(chosen.saving())}."
@@ -45,8 +46,8 @@ fn title(plan: Plan, merger: Merger) -> Text {
   merger.builds.map(number => names_of(plan.markets_in([number]))).join(" + ")
 }
 
-fn details(merger: Merger, merged: [Build]) {
-  ui.panel("Merge {numbers(merged)}", height: :fixed(6), () => {
+fn details(merger: Merger, merged: [Build], rows: Size) {
+  detail_panel.show("Merge {numbers(merged)}", rows, () => {
     ui.text(
       "{cost_text(merger.cost_apart())} apart, {cost_text(merger.together.total_cost())} together."
     )
