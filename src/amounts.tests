@@ -9,7 +9,7 @@ test "amounts may have commas between thousands" {
 }
 
 test "a price that would have to be rounded or guessed is refused" {
-  typed = each("0.00001", "3,50", "0,035", "-1", "1000000000.01", "abc", "1 2", ",")
+  typed = each("0.00001", "3,50", "0,035", "+0,500", "-1", "1000000000.01", "abc", "1 2", ",")
   expect parse_price(typed) fails InvalidAmount.price
 }
 
