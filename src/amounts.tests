@@ -27,3 +27,27 @@ test "money is shown exactly" {
 test "a price reads back as it's shown" (price: Price) {
   expect parse_price(price_text(price).trim_prefix("¥")) == price
 }
+
+// Whether the commas split a whole number, which has no leading zero, into threes.
+fn separates_thousands(typed: Str) -> Bool {
+  (whole, fraction) = typed.trim_chars("+").trim_chars("-").cut('.')
+  groups = whole.split(',').list()
+  not (fraction else "").contains(",")
+    and groups[0].size <= 3
+    and groups[0].bytes.first() is some('1'..='9')
+    and groups[1..].all(group => group.size == 3)
+}
+
+fn is_accepted(typed: Str) -> Bool {
+  (parse_price(typed) catch _ { none }) is not none
+    or (parse_volume(typed) catch _ { none }) is not none
+}
+
+test "no comma is accepted unless it separates thousands" {
+  var texts: List<Text> = [""]
+  for _ in 0..7 {
+    texts = texts.flat_map(text => "+-01,.".char_list().map(char => "{text}{char}"))
+    with_commas = texts.filter(typed => typed.contains(","))
+    expect with_commas.filter(typed => is_accepted(typed) and not separates_thousands(typed)) == []
+  }
+}
