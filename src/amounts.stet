@@ -44,7 +44,8 @@ pub fn parse_volume(typed: Str) -> Volume? {
 // Commas may only separate thousands, so that "3,50" isn't taken for 350.
 fn without_commas(number: Str) -> Text? {
   bare = number.replace(",", "")
-  if number == bare or (number == bare.with_commas() and not bare.starts_with("0")) {
+  has_leading_zero = bare.trim_prefix("+").trim_prefix("-").starts_with("0")
+  if number == bare or (number == bare.with_commas() and not has_leading_zero) {
     bare
   } else {
     none
