@@ -4,6 +4,11 @@
 - **Can a kettle carry several labels?** For now it has one plug, one heater and one label. A label that bears two marks is entered as a part of its own, such as "CE+UKCA".
 - **Is the setup cost the same for every version?** For now there's one figure, paid once by each build. Volumes should cover the same period as that figure.
 - **Does a market ever accept one language or another?** For now every language that's ticked is required, and each adds its price to every kettle of the build.
+- **Should an export follow later changes?** For now it doesn't. If an approval is withdrawn, specifications.html says APPROVED until somebody presses `x` again.
+- **May undo take back a build number that's been exported?** For now it does. Split Germany off as build 10, export, undo, and split Austria off: the sheet and the screen now mean different builds by 10.
+- **Where should a plan go that can't be saved?** For now it's printed at the end. If the window is closed while it shows NOT SAVED, nobody sees that, and the unsaved changes are gone.
+- **Must the best merger always be found?** For now groups of three or more come from a quick search, which on rare plans misses the one that saves most. With 200 builds that can all share, it takes some seconds after each change.
+- **Are names that only look alike the same?** For now "USA", the full-width "ＵＳＡ" and "USA" with an invisible character are three markets. Refusing them would also refuse a saved plan that has them.
 
 ## Rules that must always hold
 1. A build uses only parts that every one of its markets accepts, and the cheapest of those.
@@ -20,7 +25,7 @@
 - Of two parts with the same price, the one that was added first is used.
 - A new market starts in a build of its own. A move that causes a conflict is allowed, and shown.
 - A merged build takes the lowest of the numbers. A number isn't used again, unless the change that made it is undone.
-- Any change to a build's markets, volumes, chosen parts, costs or names needs a new approval. If it's changed back, the old approval counts again.
+- Any change to a build's markets, volumes, chosen parts, costs or names needs a new approval. If it's changed back, the old approval counts again. A market that's deleted and typed in again goes to the end of its build, which can count as a change.
 - A blocked build is left out of the total and of the mergers, and both say so.
 - An export has every build, stamped APPROVED, DRAFT or BLOCKED, and the time in UTC. It replaces the last export, and doesn't follow later changes.
 - Names of markets, and of the parts of one kind, must differ by more than case. A part can't be deleted while a market has it ticked.
