@@ -1,13 +1,8 @@
 # Notes
 
 ## Open questions
-- **Can a kettle carry several labels?** For now it has one plug, one heater and one label. A label that bears two marks is entered as a part of its own, such as "CE+UKCA".
-- **Is the setup cost the same for every version?** For now there's one figure, paid once by each build. Volumes should cover the same period as that figure.
-- **Does a market ever accept one language or another?** For now every language that's ticked is required, and each adds its price to every kettle of the build.
 - **Should an export follow later changes?** For now it doesn't. If an approval is withdrawn, specifications.html says APPROVED until somebody presses `x` again.
-- **May undo take back a build number that's been exported?** For now it does. Split Germany off as build 10, export, undo, and split Austria off: the sheet and the screen now mean different builds by 10.
 - **Where should a plan go that can't be saved?** For now it's printed at the end. If the window is closed while it shows NOT SAVED, nobody sees that, and the unsaved changes are gone.
-- **Must the best merger always be found?** For now groups of three or more come from a quick search, which on rare plans misses the one that saves most. With 200 builds that can all share, it takes some seconds after each change.
 - **Are names that only look alike the same?** For now "USA", the full-width "ＵＳＡ" and "USA" with an invisible character are three markets. Refusing them would also refuse a saved plan that has them.
 
 ## Rules that must always hold
@@ -19,6 +14,9 @@
 6. What staff have entered is never lost without their being told.
 
 ## Other rules
+- A kettle has one plug, one heater and one label. A label that bears two marks is entered as a part of its own, such as "CE+UKCA".
+- There's one setup cost, paid once by each build. Volumes should cover the same period as that figure.
+- Every language that's ticked is required, and each adds its price to every kettle of the build.
 - Money is in yuan, with up to four decimal places, and is never rounded. A price, the setup cost and a volume each run from 0 to a billion. A comma may only separate thousands.
 - A blank setup cost blocks every build. A blank price blocks only the builds that could use that part.
 - Taking away a requirement's last tick makes it blank. "None" is a complete answer for languages, and a conflict for a plug, a heater or a label.
@@ -27,10 +25,11 @@
 - A merged build takes the lowest of the numbers. A number isn't used again, unless the change that made it is undone.
 - Any change to a build's markets, volumes, chosen parts, costs or names needs a new approval. If it's changed back, the old approval counts again. A market that's deleted and typed in again goes to the end of its build, which can count as a change.
 - A blocked build is left out of the total and of the mergers, and both say so.
+- The Mergers screen may miss the best group of three or more. With 200 builds that can all share, its search takes some seconds after each change.
 - An export has every build, stamped APPROVED, DRAFT or BLOCKED, and the time in UTC. It replaces the last export, and doesn't follow later changes.
 - Names of markets, and of the parts of one kind, must differ by more than case. A part can't be deleted while a market has it ticked.
 - The panel that explains the selection grows to half of the screen. What still doesn't fit ends in …, and the export has it all for each build.
-- Undo goes back as far as the start of the run.
+- Undo goes back as far as the start of the run. It may take back a build number that's been exported.
 - Only one copy of the program can have a folder open. It refuses a damaged plan.json, including one with a build or an approval whose number hasn't been given out yet. Edit that by hand only while the program is closed.
 - A save fails if plan.json has been changed from outside: by hand, from a backup, or by a second copy that got in because the folder or its .lock was replaced. The two plans aren't combined. A plan.json that has been deleted is written again.
 - A failed save shows NOT SAVED and is tried every two seconds. If it still fails at the end, the plan is printed and the exit code is 1, even if a signal stopped the program.
