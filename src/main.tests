@@ -3,12 +3,12 @@ import json
 import tasks
 import extra/tui
 import server/scenarios {
-  HostProcess, becomes_true, main_host, read_file, remove_file, run_command, start_command,
-  write_file,
+  HostProcess, becomes_true, main_host, move_clock, read_file, remove_file, run_command,
+  start_command, write_file,
 }
 import ./amounts { Price }
 import ./plan { Plan }
-import ./typist { clear }
+import ./typist { clear, down }
 
 fn screen(program: HostProcess) -> Text {
   var pane = tui.Pane.new(80, 24, 0)
@@ -241,5 +241,64 @@ test "x exports the specifications, or says that it couldn't" with scenarios {
     main_host().edit_disk(disk => disk.free_bytes = 0)
     press(program, "x", "NOT EXPORTED")
     expect read_file("kettle/specifications.html") == exported and quit(program) == 0
+  })
+}
+
+const export_file = "kettle/specifications.html"
+
+// Germany is selected.
+fn open_sample() -> HostProcess {
+  program = open_plan()
+  press(program, "1s", "9 builds")
+  program
+}
+
+fn restart(program: HostProcess) -> HostProcess {
+  expect quit(program) == 0
+  next = start_command("kettle", has_terminal: true)
+  press(next, "", "1 Markets")
+  next
+}
+
+// Types the keys, and returns whether the export is then said to be out of date.
+fn warns_after(program: HostProcess, keys: Str) -> Bool {
+  program.type_text(keys)
+  _ = tasks.sleep(1s)
+  screen(program).contains("EXPORT OUT OF DATE")
+}
+
+test "an export is out of date while its approval is withdrawn" with scenarios {
+  scenarios.run(main, autostart: false, () => {
+    first = open_sample()
+    expect not warns_after(first, "y") and not warns_after(first, "x")
+    exported = read_file(export_file)
+    for keys in ["w", "2", "3", "4"] { expect warns_after(first, keys) }
+    expect read_file(export_file) == exported
+    expect not warns_after(first, "1u") and warns_after(first, "w")
+
+    second = restart(first)
+    expect warns_after(second, "") and not warns_after(second, "x")
+    expect read_file(export_file) is some(html) and html.count("DRAFT") == 8
+    move_clock(24h)
+    expect not warns_after(restart(second), "")
+  })
+}
+
+test "only a change that shows on a sheet puts the export out of date" with scenarios {
+  scenarios.run(main, autostart: false, () => {
+    program = open_sample()
+    expect warns_after(program, "x2{down.repeat(5)}\r{clear}2.50\r")
+    expect not warns_after(program, "\r{clear}2.40\r")
+    expect not warns_after(program, "aZ\r1.00\r") and screen(program).contains("¥1.00")
+  })
+}
+
+test "an export is out of date once its build number has been taken back" with scenarios {
+  scenarios.run(main, autostart: false, () => {
+    program = open_sample()
+    press(program, "m\r", "Germany, in build 10")
+    expect not warns_after(program, "x") and warns_after(program, "u")
+    expect warns_after(program, "{down}m\r")
+    expect screen(program).contains("Austria, in build 10")
   })
 }
