@@ -302,3 +302,87 @@ test "an export is out of date once its build number has been taken back" with s
     expect screen(program).contains("Austria, in build 10")
   })
 }
+
+// The time is the last thing on its line.
+fn without_times(html: Str) -> List<Text> {
+  html.lines().map(line => "{line.cut_text("<p>Exported ").0}")
+}
+
+fn is_export_stale() -> Bool {
+  found = read_file(export_file) else return false
+  plan = json.decode<Plan>(read_file("kettle/plan.json") else panic("the plan has been saved"))
+  without_times(found) != without_times(export.document(plan, Moment.epoch()).text())
+}
+
+// Each starts and ends on the Markets screen.
+table Action     | keys: Str {
+  export         | "x"
+  undo           | "u"
+  approve        | "y"
+  withdraw       | "w"
+  next_market    | down
+  tick           | " "
+  delete_market  | "d"
+  set_volume     | "v{clear}7\r"
+  set_setup_cost | "2\r{clear}5\r1"
+  merge          | "4\r1"
+}
+
+type ExportEvent = export | restart_next_day | restart_without_it | restart_edited
+
+test "the warning shows exactly while the export differs from the plan" (
+  rounds: [(ExportEvent, [Action; 3]); 2],
+) with scenarios {
+  set_time_limit(120s)
+  scenarios.run(main, autostart: false, () => {
+    var program = restart(open_sample())  // so that undo can't take the sample away
+    for (event, actions) in rounds {
+      match event {
+        :export => program.type_text("x")
+        :restart_next_day => move_clock(24h)
+        :restart_without_it => remove_file(export_file)
+        :restart_edited => {
+          write_file(export_file, (read_file(export_file) else "").replace("DRAFT", "APPROVED"))
+        }
+      }
+
+      if event is not :export { program = restart(program) }
+      expect warns_after(program, "") == is_export_stale()
+      for action in actions {
+        expect warns_after(program, action.keys) == is_export_stale()
+      }
+    }
+  })
+}
+
+test "an export that can't be read is out of date" with scenarios {
+  scenarios.run(main, autostart: false, () => {
+    program = open_sample()
+    expect not warns_after(program, "x")
+    main_host().edit_disk(disk => disk.denied = [export_file])
+    expect warns_after(restart(program), "")
+  })
+}
+
+test "after an export fails, the warning goes by what's in the file" with scenarios {
+  scenarios.run(main, autostart: false, () => {
+    program = open_sample()
+    expect warns_after(program, "xy")
+    good_syncs = each(0, 1)  // The second sync comes after the file is replaced.
+    main_host().edit_disk(disk => disk.syncs_before_failure = good_syncs)
+    press(program, "x", "NOT EXPORTED")
+    expect is_export_stale() == (good_syncs == 0)
+    expect warns_after(program, "") == is_export_stale()
+  })
+}
+
+test "a change that can't be saved puts the export out of date too" with scenarios {
+  scenarios.run(main, autostart: false, () => {
+    program = open_sample()
+    expect not warns_after(program, "x")
+    main_host().edit_disk(disk => disk.free_bytes = 0)
+    for keys in ["y", "2", "3", "4", "1m"] {
+      expect warns_after(program, keys) and screen(program).contains("NOT SAVED")
+    }
+  })
+}
