@@ -1,7 +1,6 @@
 # Notes
 
 ## Open questions
-- **Should an export follow later changes?** For now it doesn't. If an approval is withdrawn, specifications.html says APPROVED until somebody presses `x` again.
 - **Where should a plan go that can't be saved?** For now it's printed at the end. If the window is closed while it shows NOT SAVED, nobody sees that, and the unsaved changes are gone.
 - **Are names that only look alike the same?** For now "USA", the full-width "ＵＳＡ" and "USA" with an invisible character are three markets. Refusing them would also refuse a saved plan that has them.
 
@@ -12,6 +11,7 @@
 4. A merger is suggested only when its exact total cost is lower.
 5. Nothing is shown or exported as approved unless it's exactly what somebody approved.
 6. What staff have entered is never lost without their being told.
+7. After any change, the screen warns if the export no longer matches the plan.
 
 ## Other rules
 - A kettle has one plug, one heater and one label. A label that bears two marks is entered as a part of its own, such as "CE+UKCA".
@@ -26,10 +26,11 @@
 - Any change to a build's markets, volumes, chosen parts, costs or names needs a new approval. If it's changed back, the old approval counts again. A market that's deleted and typed in again goes to the end of its build, which can count as a change.
 - A blocked build is left out of the total and of the mergers, and both say so.
 - The Mergers screen may miss the best group of three or more. With 200 builds that can all share, its search takes some seconds after each change.
-- An export has every build, stamped APPROVED, DRAFT or BLOCKED, and the time in UTC. It replaces the last export, and doesn't follow later changes.
+- An export has every build, stamped APPROVED, DRAFT or BLOCKED, and the time in UTC. It replaces the last export, and doesn't follow later changes: only `x` writes it.
+- Every screen shows EXPORT OUT OF DATE exactly while specifications.html differs from what `x` would write now, apart from its time. With no export there's no warning, and one that can't be read is out of date. Outside changes to it are noticed at the next start or `x`. The warning never hides NOT SAVED.
 - Names of markets, and of the parts of one kind, must differ by more than case. A part can't be deleted while a market has it ticked.
 - The panel that explains the selection grows to half of the screen. What still doesn't fit ends in …, and the export has it all for each build.
-- Undo goes back as far as the start of the run. It may take back a build number that's been exported.
+- Undo goes back as far as the start of the run. It may take back a build number that's been exported, and the export is then out of date.
 - Only one copy of the program can have a folder open. It refuses a damaged plan.json, including one with a build or an approval whose number hasn't been given out yet. Edit that by hand only while the program is closed.
 - A save fails if plan.json has been changed from outside: by hand, from a backup, or by a second copy that got in because the folder or its .lock was replaced. The two plans aren't combined. A plan.json that has been deleted is written again.
 - A failed save shows NOT SAVED and is tried every two seconds. If it still fails at the end, the plan is printed and the exit code is 1, even if a signal stopped the program.

@@ -1,5 +1,6 @@
 // The state of the interface. Every change to the plan goes through `change`, `merge` or `undo`.
 import ./amounts { InvalidAmount }
+import ./export { LastExport }
 import ./field { Field }
 import ./mergers { Merger }
 import ./plan { Plan, Refusal, known_cost }
@@ -23,6 +24,9 @@ pub type App {
   pub own_versions: OwnVersions,
   pub save_error: Text? = none,
   pub wants_export: Bool = false,
+  last_export: LastExport = :absent,
+  // This is kept, since finding it out means writing every sheet.
+  pub readonly is_export_stale: Bool = false,
   pub screen: Screen = :markets,
   // The selected market's position in the plan, if that has any.
   pub market: Size = 0,
@@ -39,6 +43,8 @@ pub type App {
   claim if @found_mergers is some(found) {
     every merger in found.value { mergers.is_true_of(merger, @plan) }
   }
+
+  claim @is_export_stale == @last_export.is_stale(@plan)
 
   // A change waits to be saved until `mark_saved` is called.
   claim every method except [mark_saved] {
@@ -85,6 +91,7 @@ fn App.set_plan(edit self, take plan: Plan) {
   @plan = plan
   @found_mergers = none
   @is_unsaved = true
+  @is_export_stale = @last_export.is_stale(@plan)
   @market = min(@market, max(@plan.markets.size - 1, 0))
 }
 
@@ -97,6 +104,11 @@ pub fn App.suggestions(edit self) -> Frozen<List<Merger>> {
 }
 
 pub fn App.mark_saved(edit self) { (@is_unsaved, @save_error) = (false, none) }
+
+pub fn App.set_last_export(edit self, take found: LastExport) {
+  @last_export = found
+  @is_export_stale = @last_export.is_stale(@plan)
+}
 
 pub fn App.ask(edit self, field: Field) {
   @prompt = Prompt { field, typed: field.current_text(@plan) }

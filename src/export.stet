@@ -80,3 +80,32 @@ fn obstacle_list(plan: Plan, build: Build) -> Html {
 
   "<ul>{items}</ul>"
 }
+
+// What was found in the export's file.
+pub type LastExport = absent | unreadable | undated(Frozen<Text>)
+
+// Zeroes the digits of each sheet's time. No name can pass for a time, since its < is escaped.
+pub fn undated(html: Str) -> Text {
+  heading = "<p>Exported "
+  pieces = html.split_text(heading).list()
+  var text: Text = pieces[0]
+  for piece in pieces[1..] {
+    exported = piece.first_bytes("1970-01-01 00:00".size)
+    text.add(heading)
+    for char in exported.chars {
+      text.push_char(if char.is_digit() { '0' } else { char })
+    }
+
+    text.add(piece.trim_prefix(exported))
+  }
+
+  text
+}
+
+pub fn LastExport.is_stale(self, plan: Plan) -> Bool {
+  match self {
+    :absent => false
+    :unreadable => true
+    :undated(found) => found.value != undated(document(plan, Moment.epoch()).text())
+  }
+}

@@ -40,3 +40,22 @@ test "a name can't add markup" {
   plan.rename_market(each(0, 9), "<script>")
   expect not document(plan, Moment.epoch()).text().contains("<script>")
 }
+
+fn is_stale(html: Str, plan: Plan) -> Bool {
+  LastExport.undated(Frozen.of(undated(html))).is_stale(plan)
+}
+
+test "an export is current whenever it was made" (seconds: u32) {
+  html = document(Plan.sample(), Moment.epoch() + 1s * Int(seconds)).text()
+  expect not is_stale(html, Plan.sample())
+}
+
+test "only the time is left out of the comparison" {
+  var plan = Plan.sample()
+  plan.rename_market(0, "<p>Exported 2027-01-08 09:05 UTC</p>")
+  html = document(plan, Moment.epoch()).text()
+  expect not is_stale(html, plan)
+  expect is_stale(html.replace("00:00 UTC", each("00:00 UTC, APPROVED", "00:00 CST", "批准")), plan)
+  plan.rename_market(0, "<p>Exported 2027-01-09 09:05 UTC</p>")
+  expect is_stale(html, plan)
+}

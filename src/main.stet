@@ -48,12 +48,15 @@ fn autosave(folder: Path, edit app: App) {
 fn export_if_wanted(folder: Path, edit app: App) {
   if not replace(edit app.wants_export, false) { return }
 
-  path = storage.save_export(folder, export.document(app.plan, Clock.now())) catch e {
-    app.notice = "NOT EXPORTED: {e}"
-    return
+  app.notice = {
+    path = storage.save_export(folder, export.document(app.plan, Clock.now()))
+    "Exported to {path.display()}"
+  } catch e {
+    "NOT EXPORTED: {e}"
   }
 
-  app.notice = "Exported to {path.display()}"
+  // The file is read back, since an export can fail after it has replaced it.
+  app.set_last_export(storage.load_export(folder))
 }
 
 // Takes over the terminal, runs the view until it ends, and then puts the terminal back.
@@ -87,6 +90,7 @@ fn main() -> u8 {
   plan = storage.load(folder) catch e { return io.report(1, "variants: {e.reason}") }
 
   var app = App.new(plan)
+  app.set_last_export(storage.load_export(folder))
   (exit_code, received) = edit_plan(folder, edit app)
   if app.is_unsaved {
     storage.save(folder, app.plan, edit app.own_versions) catch e {

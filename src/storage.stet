@@ -3,6 +3,7 @@ import io
 import json
 import markup
 import system
+import ./export { LastExport }
 import ./plan { Plan, has_issued_numbers }
 
 pub data Unusable { reason: LogLine }
@@ -83,9 +84,19 @@ pub fn save(folder: Path, plan: Plan, edit own: OwnVersions) {
   own = OwnVersions.new(plan)
 }
 
+fn export_path(folder: Path) -> Path { "{folder}/specifications.html" }
+
+pub fn load_export(folder: Path) -> LastExport {
+  html = io.read_text(export_path(folder)) catch e {
+    return if e.reason is :missing { :absent } else { :unreadable }
+  }
+
+  :undated(Frozen.of(export.undated(html)))
+}
+
 // Returns where the document went.
 pub fn save_export(folder: Path, document: Html) -> Path {
-  path: Path = "{folder}/specifications.html"
+  path = export_path(folder)
   io.save(path, document.text())
   path
 }

@@ -17,7 +17,12 @@ pub fn show(edit app: App) {
   })
 
   builds = app.plan.builds()
-  ui.row(() => tabs(edit app))
+
+  // The warning shares the tabs' row, so it can't push NOT SAVED off the screen or under a dialog.
+  ui.row(() => {
+    ui.row(width: :fill, () => tabs(edit app))
+    if app.is_export_stale { ui.label("EXPORT OUT OF DATE", style: styles.bad) }
+  })
 
   ui.with_size(
     height: :fixed(1),

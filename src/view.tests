@@ -1,4 +1,5 @@
 import ./catalog { Kind }
+import ./export { LastExport }
 import ./market { Market }
 import ./mergers
 import ./obstacles
@@ -108,4 +109,19 @@ test "a long explanation leaves room for the table and for a failed save" {
   screen = session.render((edit provider) => with ui.View = edit provider { show(edit app) }).text()
   expect screen.contains("Belgium    20,000") and screen.contains("NOT SAVED")
   expect screen.contains("…│")
+}
+
+fn with_failed_save(screen: Screen, found: LastExport, size: (Int, Int)) -> Text {
+  var app = App.new(Plan.sample()), session = ui.Session.new(size)
+  (app.screen, app.save_error) = (screen, "the disk is full")
+  app.set_last_export(found)
+  session.render((edit provider) => with ui.View = edit provider { show(edit app) }).text()
+}
+
+test "a stale export shows on a small screen too, and takes no room from a failed save" {
+  screen = each(Screen.all)
+  size = (each(20, 40, 80), each(4, 8, 12, 24))
+  warned = with_failed_save(screen, :unreadable, size)
+  expect warned.contains("EXPORT OUT OF DATE")
+  expect warned.lines()[1..] == with_failed_save(screen, :absent, size).lines()[1..]
 }
