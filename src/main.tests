@@ -386,3 +386,21 @@ test "a change that can't be saved puts the export out of date too" with scenari
     }
   })
 }
+
+// Build 1 is approved, and the first copy has lost its lock.
+fn two_copies() -> (HostProcess, HostProcess) {
+  first = open_sample()
+  press(first, "y", "Build 1: approved")
+  remove_file("kettle/.lock")
+  (first, open_plan())
+}
+
+test "a superseded copy doesn't bring back a withdrawn approval" with scenarios {
+  scenarios.run(main, autostart: false, () => {
+    (first, second) = two_copies()
+    press(second, "1wx", "Exported to")
+    theirs = (read_file("kettle/plan.json"), read_file(export_file))
+    press(first, "x", "NOT EXPORTED: somebody else has changed plan.json")
+    expect (read_file("kettle/plan.json"), read_file(export_file)) == theirs
+  })
+}
