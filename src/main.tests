@@ -4,7 +4,7 @@ import tasks
 import extra/tui
 import server/scenarios {
   HostProcess, becomes_true, main_host, move_clock, read_file, remove_file, run_command,
-  start_command, write_file,
+  set_disk_fault, start_command, write_file,
 }
 import ./amounts { Price }
 import ./plan { Plan }
@@ -402,5 +402,49 @@ test "a superseded copy doesn't bring back a withdrawn approval" with scenarios 
     theirs = (read_file("kettle/plan.json"), read_file(export_file))
     press(first, "x", "NOT EXPORTED: somebody else has changed plan.json")
     expect (read_file("kettle/plan.json"), read_file(export_file)) == theirs
+  })
+}
+
+type PlanFile = untouched | reformatted | deleted | other_plan | half_edited | unreadable
+
+test "x exports exactly when plan.json is this copy's own, or is missing" with scenarios {
+  scenarios.run(main, autostart: false, () => {
+    program = open_sample()
+    if each(false, true) { write_file(export_file, "a colleague's export") }
+    before = read_file(export_file)
+    ours = storage.to_json(Plan.sample())
+    state = each(PlanFile.all)
+    match state {
+      :untouched => {}
+      :reformatted => write_file("kettle/plan.json", ours.replace("\n", "\r\n"))
+      :deleted => remove_file("kettle/plan.json")
+      :other_plan => write_file("kettle/plan.json", ours.replace("25000", "26000"))
+      :half_edited => write_file("kettle/plan.json", ours.replace(",", ""))
+      :unreadable => main_host().edit_disk(disk => disk.denied = ["kettle/plan.json"])
+    }
+
+    keys = each("x", "yx")  // with nothing to save, and with a change
+    if state is :untouched | :reformatted | :deleted {
+      press(program, keys, "Exported to")
+      expect read_file(export_file) is some(html) and html.count("<section>") == 9
+    } else {
+      reason = if state is :unreadable { `"kettle/plan.json"` } else { "somebody else has changed" }
+      press(program, keys, "NOT EXPORTED: {reason}")
+      expect read_file(export_file) == before
+    }
+  })
+}
+
+test "a copy that's superseded as it exports doesn't have the last word" with scenarios {
+  scenarios.run(main, autostart: false, () => {
+    (first, second) = two_copies()
+    set_disk_fault(:slow(300ms))
+    first.type_text("x")
+    _ = tasks.sleep(each(10ms, 200ms, 400ms))
+    set_disk_fault(:ok)
+    second.type_text("1wx")
+    _ = tasks.sleep(5s)
+    expect screen(second).contains("Exported to")
+    expect read_file(export_file) is some(html) and not html.contains("APPROVED")
   })
 }
