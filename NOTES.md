@@ -12,6 +12,7 @@
 5. Nothing is shown or exported as approved unless it's exactly what somebody approved.
 6. What staff have entered is never lost without their being told.
 7. After any change, the screen warns if the export no longer matches the plan.
+8. A copy whose plan has been superseded replaces neither that newer plan nor its export.
 
 ## Other rules
 - A kettle has one plug, one heater and one label. A label that bears two marks is entered as a part of its own, such as "CE+UKCA".
@@ -33,4 +34,5 @@
 - Undo goes back as far as the start of the run. It may take back a build number that's been exported, and the export is then out of date.
 - Only one copy of the program can have a folder open. It refuses a damaged plan.json, including one with a build or an approval whose number hasn't been given out yet. Edit that by hand only while the program is closed.
 - A save fails if plan.json has been changed from outside: by hand, from a backup, or by a second copy that got in because the folder or its .lock was replaced. The two plans aren't combined. A plan.json that has been deleted is written again.
+- When plan.json has been changed from outside or can't be read, `x` shows NOT EXPORTED with the reason and leaves the export alone, even if there's nothing to save. A missing plan.json doesn't stop it, and nor does one whose layout alone has changed.
 - A failed save shows NOT SAVED and is tried every two seconds. If it still fails at the end, the plan is printed and the exit code is 1, even if a signal stopped the program.

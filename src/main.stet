@@ -49,7 +49,7 @@ fn export_if_wanted(folder: Path, edit app: App) {
   if not replace(edit app.wants_export, false) { return }
 
   app.notice = {
-    path = storage.save_export(folder, export.document(app.plan, Clock.now()))
+    path = storage.save_export(folder, export.document(app.plan, Clock.now()), app.own_versions)
     "Exported to {path.display()}"
   } catch e {
     "NOT EXPORTED: {e}"

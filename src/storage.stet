@@ -94,9 +94,19 @@ pub fn load_export(folder: Path) -> LastExport {
   :undated(Frozen.of(export.undated(html)))
 }
 
-// Returns where the document went.
-pub fn save_export(folder: Path, document: Html) -> Path {
+fn check_not_superseded(folder: Path, own: OwnVersions) {
+  contents = io.read("{folder}/plan.json") catch io.Error { reason: :missing, .. } { return }
+  if not own.has(contents) { fail ChangedElsewhere {} }
+}
+
+// Returns where the document went. Updates take turns, so a copy that supersedes this one just
+// after the check still gets to export last.
+pub fn save_export(folder: Path, document: Html, own: OwnVersions) -> Path {
   path = export_path(folder)
-  io.save(path, document.text())
+  io.update(path, wait: longest_wait, _ => {
+    check_not_superseded(folder, own)
+    copy document.text().bytes
+  })
+
   path
 }
