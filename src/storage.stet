@@ -87,8 +87,13 @@ pub fn save(folder: Path, plan: Plan, edit own: OwnVersions) {
 fn export_path(folder: Path) -> Path { "{folder}/specifications.html" }
 
 pub fn load_export(folder: Path) -> LastExport {
-  html = io.read_text(export_path(folder)) catch e {
-    return if e.reason is :missing { :absent } else { :unreadable }
+  path = export_path(folder)
+  html = {
+    found = io.stat(path) else return :absent
+    if found.kind is not :file { return :unreadable }  // Reading a named pipe would never end.
+    io.read_text(path)
+  } catch _ {
+    return :unreadable
   }
 
   :undated(Frozen.of(export.undated(html)))

@@ -83,3 +83,11 @@ test "an approval that's waiting for a number that's still to be given out is re
   io.save("plan.json", to_json(plan).replace(`"next_build": 11`, `"next_build": 10`))
   expect load(".") fails Unusable { .. }
 }
+
+test "only a missing export counts as none" {
+  expect load_export(".") is :absent
+  io.save("specifications.html", [0xff])
+  expect load_export(".") is :unreadable
+  io.make_folders("other/specifications.html")
+  expect load_export("other") is :unreadable
+}
