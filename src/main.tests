@@ -448,3 +448,28 @@ test "a copy that's superseded as it exports doesn't have the last word" with sc
     expect read_file(export_file) is some(html) and not html.contains("APPROVED")
   })
 }
+
+test "work that can't be saved is kept in a file, which the next start names" with scenarios {
+  scenarios.run(main, autostart: false, () => {
+    first = open_sample()
+    by_hand = storage.to_json(Plan.sample()).replace("25000", "26000")
+    write_file("kettle/plan.json", by_hand)
+    press(first, "v{clear}190000\r", "NOT SAVED")
+    stop(first, :hang_up)
+    expect first.exit_code() == 1 and read_file("kettle/plan.json") == by_hand
+    kept = storage.to_json(Plan.sample()).replace("180000", "190000")
+    expect read_file("kettle/unsaved-1.json") == kept
+
+    write_file("other/plan.json", kept)
+    press(start_command("other", has_terminal: true), "", "Build 1: not approved, ¥3,276,400.00")
+
+    second = start_command("kettle", has_terminal: true)
+    press(second, "", "Build 1: not approved, ¥3,141,760.00")
+    expect screen(second).contains("unsaved-1.json")
+    write_file("kettle/plan.json", by_hand.replace("26000", "27000"))
+    press(second, "y", "NOT SAVED")
+    expect quit(second) == 1 and second.terminal_output().contains("unsaved-2.json")
+    expect read_file("kettle/unsaved-2.json") is some(text) and text.contains("26000")
+    expect read_file("kettle/unsaved-1.json") == kept
+  })
+}

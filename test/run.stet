@@ -14,8 +14,7 @@ fn wait_for(terminal: net.Conn, edit screen: tui.Pane, text: Str) {
   }
 }
 
-// Each step is some keys to type, and the text that has to appear after them.
-fn run_session(steps: [(Str, Str)]) {
+fn start() -> exec.Child {
   program = settings.program("PROGRAM") else panic("PROGRAM isn't set")
   options = exec.Start {
     input: :terminal,
@@ -26,6 +25,12 @@ fn run_session(steps: [(Str, Str)]) {
   }
 
   :started(child) = exec.start("{program} kettle", options) else panic("it didn't start")
+  child
+}
+
+// Each step is some keys to type, and the text that has to appear after them.
+fn run_session(steps: [(Str, Str)]) {
+  child = start()
   terminal = Exec.stream(child, :input) else panic("it has no terminal")
   var screen = tui.Pane.new(80, 24, 0)
   wait_for(terminal, edit screen, "1 Markets")
@@ -40,6 +45,20 @@ fn run_session(steps: [(Str, Str)]) {
   while tasks.limit_waits(10s, () => terminal.next()) is some(output) { _ = screen.push(output) }
   if screen.frame(0).text().contains("1 Markets") { panic("it didn't put the terminal back") }
   if not exec.wait_for_end(child) is :exited(0) { panic("it didn't end cleanly") }
+}
+
+// A real window that closes also makes every print fail, which a simulated signal doesn't.
+fn close_window_on_unsaved_work() {
+  child = start()
+  terminal = Exec.stream(child, :input) else panic("it has no terminal")
+  var screen = tui.Pane.new(80, 24, 0)
+  wait_for(terminal, edit screen, "1 Markets")
+  io.save("kettle/plan.json", "half edited")
+  terminal.add("v\x15190000\r".bytes)
+  wait_for(terminal, edit screen, "NOT SAVED")
+  Net.close(terminal)
+  if not exec.wait_for_end(child) is :exited(1) { panic("it didn't exit with 1") }
+  if not io.read_text("kettle/unsaved-1.json").contains("190000") { panic("the work was lost") }
 }
 
 // A market for every country in the world, any of which can share, which is the search's worst
@@ -70,6 +89,8 @@ fn main() {
     panic("a sheet is missing")
   }
 
+  close_window_on_unsaved_work()
+
   io.save("kettle/plan.json", whole_world())
   run_session([
     ("x", "Exported"),
@@ -78,5 +99,6 @@ fn main() {
     ("4\r", "1 build: ¥192,500.00"),
     ("1y", "Build 2: approved"),
     ("n", "No common plug"),
+    ("2", "EXPORT OUT OF DATE"),
   ])
 }
