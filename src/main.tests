@@ -177,6 +177,7 @@ test "a failed save is tried once more however the program is stopped" with scen
     how = each(Stop.all)
     stop(program, how)
     expect saved_setup_cost() == 500 and program.exit_code() == how.exit_code
+    expect read_file(unsaved_file(1)) is none
   })
 }
 
@@ -188,6 +189,7 @@ test "a plan that can't be saved is printed however the program is stopped" with
     stop(program, each(Stop.all))
     expect program.terminal_output().contains(`"setup_cost": 500`)
     expect program.exit_code() == 1
+    expect read_file(unsaved_file(1)) is none and not program.terminal_output().contains("unsaved-")
   })
 }
 
@@ -471,5 +473,69 @@ test "work that can't be saved is kept in a file, which the next start names" wi
     expect quit(second) == 1 and second.terminal_output().contains("unsaved-2.json")
     expect read_file("kettle/unsaved-2.json") is some(text) and text.contains("26000")
     expect read_file("kettle/unsaved-1.json") == kept
+  })
+}
+
+fn unsaved_file(number: Int) -> Text { "kettle/unsaved-{number}.json" }
+
+fn kept_setup_cost(number: Int) -> Price? {
+  json.decode<Plan>(try read_file(unsaved_file(number))).catalog.setup_cost
+}
+
+test "however it's stopped, unsaved work goes to the lowest free number, and no file is replaced" (
+  how: Stop,
+  is_unreadable: Bool,
+  is_taken: [Bool; 3],
+) with scenarios {
+  scenarios.run(main, autostart: false, () => {
+    numbers: List<Int> = [1, 2, 3, 4]
+    taken = numbers.filter(number => is_taken.get(number - 1) == true)
+    for number in taken { write_file(unsaved_file(number), "earlier work") }
+    program = start_command("kettle", has_terminal: true)
+    press(program, "", "no markets yet")
+    expect numbers.filter(number => screen(program).contains("unsaved-{number}.json")) == taken
+
+    write_file("kettle/plan.json", "half edited")
+    if is_unreadable {
+      main_host().edit_disk(disk => disk.denied = ["kettle/plan.json"])
+    }
+
+    press(program, "2\r500\r", "NOT SAVED")
+    stop(program, how)
+    expect program.exit_code() == 1 and program.terminal_output().contains(`"setup_cost": 500`)
+
+    free = numbers.filter(number => not taken.has(number))
+    expect kept_setup_cost(free[0]) == 500
+    expect program.terminal_output().contains(unsaved_file(free[0]))
+    for number in free[1..] { expect read_file(unsaved_file(number)) is none }
+    for number in taken { expect read_file(unsaved_file(number)) == "earlier work" }
+  })
+}
+
+test "two copies that are closed at once each keep their work" with scenarios {
+  scenarios.run(main, autostart: false, () => {
+    (first, second) = two_copies()
+    write_file("kettle/plan.json", "half edited")
+    press(first, "2\r{clear}500\r", "NOT SAVED")
+    press(second, "\r{clear}700\r", "NOT SAVED")
+    set_disk_fault(:slow(300ms))
+    first.signal(:hup)
+    second.signal(:hup)
+    expect first.wait_for_exit(10s) == 1 and second.wait_for_exit(10s) == 1
+    kept = (kept_setup_cost(1), kept_setup_cost(2))
+    expect kept == (500, 700) or kept == (700, 500)
+  })
+}
+
+test "a signal doesn't cut short the keeping of unsaved work" with scenarios {
+  scenarios.run(main, autostart: false, () => {
+    program = open_plan()
+    write_file("kettle/plan.json", "half edited")
+    press(program, "\r500\r", "NOT SAVED")
+    set_disk_fault(:slow(300ms))
+    program.type_text("q")
+    _ = tasks.sleep(100ms)
+    program.signal(each(:int, :term, :hup, :quit))
+    expect program.wait_for_exit(10s) == 1 and kept_setup_cost(1) == 500
   })
 }
