@@ -1,7 +1,6 @@
 # Notes
 
 ## Open questions
-- **Where should a plan go that can't be saved?** For now it's printed at the end. If the window is closed while it shows NOT SAVED, nobody sees that, and the unsaved changes are gone.
 - **Are names that only look alike the same?** For now "USA", the full-width "ＵＳＡ" and "USA" with an invisible character are three markets. Refusing them would also refuse a saved plan that has them.
 
 ## Rules that must always hold
@@ -13,6 +12,7 @@
 6. What staff have entered is never lost without their being told.
 7. After any change, the screen warns if the export no longer matches the plan.
 8. A copy whose plan has been superseded replaces neither that newer plan nor its export.
+9. Work that can't be saved at the end is kept in a file whenever the folder can take one.
 
 ## Other rules
 - A kettle has one plug, one heater and one label. A label that bears two marks is entered as a part of its own, such as "CE+UKCA".
@@ -35,4 +35,5 @@
 - Only one copy of the program can have a folder open. It refuses a damaged plan.json, including one with a build or an approval whose number hasn't been given out yet. Edit that by hand only while the program is closed.
 - A save fails if plan.json has been changed from outside: by hand, from a backup, or by a second copy that got in because the folder or its .lock was replaced. The two plans aren't combined. A plan.json that has been deleted is written again.
 - When plan.json has been changed from outside or can't be read, `x` shows NOT EXPORTED with the reason and leaves the export alone, even if there's nothing to save. A missing plan.json doesn't stop it, and nor does one whose layout alone has changed.
-- A failed save shows NOT SAVED and is tried every two seconds. If it still fails at the end, the plan is printed and the exit code is 1, even if a signal stopped the program.
+- A failed save shows NOT SAVED and is tried every two seconds. If it still fails at the end, the plan is printed and the exit code is 1, even if a signal or a closed window stopped the program. A signal that comes during that last save is ignored.
+- That plan is also written into its folder as unsaved-1.json, or the lowest such number that's free, and the error names it. It replaces no file. Each start names any such files until the first key, or says that the folder can't be listed. The program never loads or removes them.

@@ -4,6 +4,7 @@
 import cli
 import io
 import screen_io { ScreenIo }
+import sockets
 import terminal
 import unix { SignalKind }
 import extra/term_ui as ui
@@ -83,6 +84,30 @@ fn edit_plan(folder: Path, edit app: App) -> (u8, SignalKind?) {
   }
 }
 
+fn unsaved_notice(folder: Path) -> Text {
+  names = storage.list_unsaved(folder) catch e { return "Can't look for unsaved work: {e}" }
+  if names.is_empty() { "" } else { "Work that couldn't be saved is in {names.join(", ")}" }
+}
+
+// If the save fails, this keeps the plan in another file if it can, and returns the error to show.
+fn last_save(folder: Path, edit app: App) -> LogLine? {
+  claim if result is none {
+    storage.save(folder, app.plan) returned _
+  } else {
+    storage.keep_unsaved(folder, app.plan) called
+  }
+
+  storage.save(folder, app.plan, edit app.own_versions) catch e {
+    path = storage.keep_unsaved(folder, app.plan) catch _ {
+      return "can't save the plan, so it's printed above: {e}"
+    }
+
+    return "can't save the plan, so it's printed above and kept in {path.display()}: {e}"
+  }
+
+  none
+}
+
 fn main() -> u8 {
   options = cli.read<Options>("variants") catch e { return cli.report(e) }
   folder = options.folder.path()
@@ -91,11 +116,14 @@ fn main() -> u8 {
 
   var app = App.new(plan)
   app.set_last_export(storage.load_export(folder))
+  app.notice = unsaved_notice(folder)
   (exit_code, received) = edit_plan(folder, edit app)
   if app.is_unsaved {
-    storage.save(folder, app.plan, edit app.own_versions) catch e {
+    // The window may be closed just after `q`, while this is still writing.
+    error = sockets.ignore_signals([:int, :term, :hup, :quit], () => last_save(folder, edit app))
+    if error is some(message) {
       Console.print(storage.to_json(app.plan))
-      return io.report(1, "variants: can't save the plan, so it's printed above: {e}")
+      return io.report(1, "variants: {message}")
     }
   }
 

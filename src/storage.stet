@@ -84,6 +84,33 @@ pub fn save(folder: Path, plan: Plan, edit own: OwnVersions) {
   own = OwnVersions.new(plan)
 }
 
+fn unsaved_name(number: Int) -> Text { "unsaved-{number}.json" }
+
+// Writes a plan that couldn't be saved under the lowest number that's free, and returns where.
+pub fn keep_unsaved(folder: Path, plan: Plan) -> Path {
+  claim never uses files except [io.save_new]
+  claim if succeeds { io.save_new returned _ }
+
+  var number = 0
+  loop {
+    number += 1
+    path: Path = "{folder}/{unsaved_name(number)}"
+    io.save_new(path, to_json(plan)) catch io.Error { reason: :exists, .. } { continue }
+    return path
+  }
+}
+
+// Returns the names that `keep_unsaved` could have given, in the order of their numbers.
+pub fn list_unsaved(folder: Path) -> List<Text> {
+  numbers = io.list_names(folder).filter_map(name => unsaved_number(name))
+  numbers.sorted().map(number => unsaved_name(number))
+}
+
+fn unsaved_number(name: Str) -> Int? {
+  number = try name.trim_prefix("unsaved-").trim_suffix(".json").to_int()
+  if number >= 1 and name == unsaved_name(number) { number } else { none }
+}
+
 fn export_path(folder: Path) -> Path { "{folder}/specifications.html" }
 
 pub fn load_export(folder: Path) -> LastExport {

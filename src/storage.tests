@@ -91,3 +91,17 @@ test "only a missing export counts as none" {
   io.make_folders("other/specifications.html")
   expect load_export("other") is :unreadable
 }
+
+test "unsaved plans are listed by number, without files that only look like them" {
+  for number in ["10", "2", "0", "-1", "03", "+4", "", "old", "5.json"] {
+    io.save("./unsaved-{number}.json", "")
+  }
+
+  for name in ["6.json", "unsaved-7", "unsaved-8.json.bak"] { io.save("./{name}", "") }
+  expect list_unsaved(".") == ["unsaved-2.json", "unsaved-10.json"]
+}
+
+test "a number isn't free if a folder has its name" {
+  io.make_folders("kettle/unsaved-1.json")
+  expect keep_unsaved("kettle", Plan.sample()).display() == "kettle/unsaved-2.json"
+}
