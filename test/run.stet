@@ -48,7 +48,7 @@ fn run_session(steps: [(Str, Str)]) {
 }
 
 // A real window that closes also makes every print fail, which a simulated signal doesn't.
-fn close_window_on_unsaved_work() {
+fn close_window_on_unsaved_work(last_keys: Str) {
   child = start()
   terminal = Exec.stream(child, :input) else panic("it has no terminal")
   var screen = tui.Pane.new(80, 24, 0)
@@ -56,19 +56,23 @@ fn close_window_on_unsaved_work() {
   io.save("kettle/plan.json", "half edited")
   terminal.add("v\x15190000\r".bytes)
   wait_for(terminal, edit screen, "NOT SAVED")
+  terminal.add(last_keys.bytes)
+  _ = tasks.sleep(500ms)
   Net.close(terminal)
   if not exec.wait_for_end(child) is :exited(1) { panic("it didn't exit with 1") }
   if not io.read_text("kettle/unsaved-1.json").contains("190000") { panic("the work was lost") }
+  io.remove("kettle/unsaved-1.json")
 }
 
 // A market for every country in the world, any of which can share, which is the search's worst
-// case.
-fn whole_world() -> Text {
+// case. The more parts they accept, the longer it takes.
+fn whole_world(accepted: Size) -> Text {
+  ticks = List.filled_by(accepted, index => "\"p{49 - index}\"").join(",")
   parts = List.filled_by(50, index => "\{\"name\":\"p{index}\",\"price\":0.01}").join(",")
   markets = List
     .filled_by(250, index => """
       \{"name":"Country {index}","build":{index + 1},"volume":1000,"requirements":
-      \{"plug":["p49"],"heater":["p49"],"label":["p49"],"language":["p{index % 50}"]}}
+      \{"plug":[{ticks}],"heater":[{ticks}],"label":[{ticks}],"language":["p{index % 50}"]}}
       """)
     .join(",")
   """
@@ -89,9 +93,9 @@ fn main() {
     panic("a sheet is missing")
   }
 
-  close_window_on_unsaved_work()
+  close_window_on_unsaved_work("2")
 
-  io.save("kettle/plan.json", whole_world())
+  io.save("kettle/plan.json", whole_world(accepted: 1))
   run_session([
     ("x", "Exported"),
     ("3", "can share"),
@@ -101,4 +105,8 @@ fn main() {
     ("n", "No common plug"),
     ("2", "EXPORT OUT OF DATE"),
   ])
+
+  // This time the window closes during a search for mergers that takes many seconds.
+  io.save("kettle/plan.json", whole_world(accepted: 35))
+  close_window_on_unsaved_work("4")
 }
