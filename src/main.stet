@@ -27,8 +27,9 @@ data Options { folder: cli.File }
 
 Options is cli.Cli { folder as "FOLDER" }
 
-// How long the program has to finish after a signal such as SIGTERM.
-const time_to_stop = 5s
+// How long the program has to finish after a signal such as SIGTERM. A search for mergers can't be
+// interrupted, so any limit could end the program before its last save.
+const time_to_stop = forever
 const retry_interval = 2s
 
 fn autosave(folder: Path, edit app: App) {

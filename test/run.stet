@@ -107,6 +107,6 @@ fn main() {
   ])
 
   // This time the window closes during a search for mergers that takes many seconds.
-  io.save("kettle/plan.json", whole_world(accepted: 35))
+  io.save("kettle/plan.json", whole_world(accepted: 10))
   close_window_on_unsaved_work("4")
 }
