@@ -1,6 +1,8 @@
 const germany = 0
 const austria = 1
 const france = 2
+const usa = 7
+const canada = 8
 
 test "a new market is blank, and has a build of its own" {
   var plan = Plan.sample()
@@ -19,6 +21,20 @@ test "a name can't be blank or used twice" {
 
   plan.rename_market(germany, "GERMANY")
   plan.add_part(:label, "G")
+}
+
+test "a name that only looks different is taken" {
+  var plan = Plan.sample()
+  expect plan.add_market("ｕｓａ") fails Refusal.name_taken("USA")
+  expect plan.add_market("Germany\u{200b}") fails Refusal.name_taken("Germany")
+  expect plan.add_part(:plug, "Ｅ\u{ff0f}Ｆ") fails Refusal.name_taken("E/F")
+  expect plan.rename_market(canada, "ＵＳＡ") fails Refusal.name_taken("USA")
+  expect plan.add_market("\u{200b}") fails Refusal.invalid_name
+  expect plan == Plan.sample()
+
+  plan.rename_market(usa, "ＵＳＡ")
+  plan.add_market("美国")
+  expect plan.markets[usa].name == "ＵＳＡ" and plan.markets.last()?.name == "美国"
 }
 
 test "a renamed part keeps its ticks" {

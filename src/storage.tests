@@ -84,6 +84,20 @@ test "an approval that's waiting for a number that's still to be given out is re
   expect load(".") fails Unusable { .. }
 }
 
+test "a plan that already has names that look alike opens, and can be edited and saved" {
+  twin = each("ＵＳＡ", "USA\u{200b}", "\u{200b}")
+  io.save("plan.json", to_json(Plan.sample()).replace("Canada", twin).replace(`"B"`, `"Ａ"`))
+  var plan = load("."), own = OwnVersions.new(load("."))
+  expect plan.markets[7].name == "USA" and plan.markets[8].name == twin
+  plan.set_volume(each(7, 8), 5)
+  save(".", plan, edit own)
+  expect load(".") == plan
+
+  plan.rename_market(8, "Guam")
+  save(".", plan, edit own)
+  expect load(".").markets[8].name == "Guam"
+}
+
 test "only a missing export counts as none" {
   expect load_export(".") is :absent
   io.save("specifications.html", [0xff])
