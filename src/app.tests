@@ -10,19 +10,20 @@ import ./typist
 // Steps keep to a few markets, parts, names and figures, so that they often meet. The sample's
 // first four markets can share a build.
 type Pick = Int where 0 <= it <= 3
+type NamePick = Int where 0 <= it <= 5
 
-const names: [Str; 4] = ["Germany", "FRANCE", "de", "G"]
+const names: [Str; 6] = ["Germany", "FRANCE", "de", "G", "Ｇ", "d\u{200b}e"]
 
 type Edit =
-  | add_market(name: Pick)
-  | rename_market(market: Pick, name: Pick)
+  | add_market(name: NamePick)
+  | rename_market(market: Pick, name: NamePick)
   | remove_market(Pick)
   | set_volume(market: Pick, volume: Pick?)
   | toggle(market: Pick, kind: Kind, part: Pick)
   | set_blank(market: Pick, kind: Kind)
   | set_none(market: Pick, kind: Kind)
-  | add_part(kind: Kind, name: Pick)
-  | rename_part(kind: Kind, part: Pick, name: Pick)
+  | add_part(kind: Kind, name: NamePick)
+  | rename_part(kind: Kind, part: Pick, name: NamePick)
   | remove_part(kind: Kind, part: Pick)
   | set_price(kind: Kind, part: Pick, price: Pick?)
   | set_setup_cost(Pick?)
@@ -34,8 +35,10 @@ type Step = approve(Pick) | make(Edit) | merge(Pick) | undo
 
 fn price_from(pick: Pick?) -> Price? { Price.of(Yuan.units((try pick) * 800)) }
 
-fn is_free(taken: [Text], name: Pick) -> Bool {
-  taken.all(other => not other.equals_no_case_ascii(names[name]))
+fn as_seen(name: Str) -> Text { name.replace("Ｇ", "G").replace("\u{200b}", "") }
+
+fn is_free(taken: [Text], name: NamePick) -> Bool {
+  taken.all(other => not as_seen(other).equals_no_case_ascii(as_seen(names[name])))
 }
 
 // Returns false if the edit names a market or a part that isn't there.
