@@ -1,7 +1,7 @@
 # Notes
 
 ## Open questions
-- **Are names that only look alike the same?** For now "USA", the full-width "ＵＳＡ" and "USA" with an invisible character are three markets. Refusing them would also refuse a saved plan that has them.
+There are none.
 
 ## Rules that must always hold
 1. A build uses only parts that every one of its markets accepts, and the cheapest of those.
@@ -29,7 +29,10 @@
 - The Mergers screen may miss the best group of three or more. With 200 builds that can all share, its search takes some seconds after each change.
 - An export has every build, stamped APPROVED, DRAFT or BLOCKED, and the time in UTC. It replaces the last export, and doesn't follow later changes: only `x` writes it.
 - Every screen shows EXPORT OUT OF DATE exactly while specifications.html differs from what `x` would write now, apart from its time. With no export there's no warning, and one that can't be read is out of date. Outside changes to it are noticed at the next start or `x`. The warning never hides NOT SAVED.
-- Names of markets, and of the parts of one kind, must differ by more than case. A part can't be deleted while a market has it ticked.
+- When a market or a part is added or renamed, its name has to differ from the other markets', or those of the other parts of its kind. Case doesn't count. Full-width letters, digits, punctuation and spaces (U+FF01 to U+FF60, and U+3000) count as the ordinary ones. U+00AD, U+200B to U+200F, U+2060 and U+FEFF are ignored, and a name that's then blank is refused.
+- A name is stored as typed, less the spaces at its ends. It can't have control characters, which include U+200E and U+200F.
+- A saved plan's names need only differ by more than case, so one with names that look alike opens, and can be edited and saved. Renaming one of those needs a name that's distinct.
+- A part can't be deleted while a market has it ticked.
 - The panel that explains the selection grows to half of the screen. What still doesn't fit ends in …, and the export has it all for each build.
 - Undo goes back as far as the start of the run. It may take back a build number that's been exported, and the export is then out of date.
 - Only one copy of the program can have a folder open. It refuses a damaged plan.json, including one with a build or an approval whose number hasn't been given out yet. Edit that by hand only while the program is closed.

@@ -66,6 +66,7 @@ pub fn Plan.sample() -> Plan {
   Plan { catalog: sample.prices, markets: sample.markets, next_build: sample.next_build }
 }
 
+// What every name in a plan has to meet, including one that an earlier version saved.
 fn valid_name(typed: Str, others: [Text]) -> Text {
   name = unicode.trim(typed)
   if name.is_empty() or name.chars.any(char => char.is_unsafe_to_print()) {
@@ -78,6 +79,32 @@ fn valid_name(typed: Str, others: [Text]) -> Text {
   }
 
   name
+}
+
+// Names that look alike have the same key. NFKC of the whole name would match too much, such as ②
+// with 2.
+fn likeness_key(name: Str) -> Text {
+  var seen = ""
+  for char in name.chars {
+    match char {
+      '\u{ad}' | '\u{200b}'..='\u{200f}' | '\u{2060}' | '\u{feff}' => {}        // invisible
+      '\u{3000}' | '\u{ff01}'..='\u{ff60}' => seen.add(unicode.nfkc("{char}"))  // full-width
+      else => seen.push_char(char)
+    }
+  }
+
+  unicode.name_key(seen)
+}
+
+// A name that's given now also has to look different from a blank, and from the others.
+fn distinct_name(typed: Str, others: [Text]) -> Text {
+  key = likeness_key(typed)
+  if key.is_empty() { fail Refusal.invalid_name }
+  if others.first_where(other => likeness_key(other) == key) is some(taken) {
+    fail Refusal.name_taken(taken)
+  }
+
+  valid_name(typed, others)
 }
 
 // A file may have been edited by hand. Returns the first thing in it that no edit here could cause.
@@ -122,7 +149,7 @@ pub fn Plan.add_market(edit self, typed: Str) {
     @markets.last() is some(added) and is_in_new_build(added, old self, self)
   }
 
-  name = valid_name(typed, @markets.map(market => market.name))
+  name = distinct_name(typed, @markets.map(market => market.name))
   build = @new_build()
   @markets.push(Market { name, build })
 }
@@ -130,7 +157,7 @@ pub fn Plan.add_market(edit self, typed: Str) {
 pub fn Plan.rename_market(edit self, index: Size, typed: Str) {
   var others = @markets.map(market => market.name)
   others.remove(index)
-  @markets[index].name = valid_name(typed, others)
+  @markets[index].name = distinct_name(typed, others)
 }
 
 pub fn Plan.remove_market(edit self, index: Size) { @markets.remove(index) }
@@ -152,14 +179,14 @@ pub fn Plan.set_none(edit self, index: Size, kind: Kind) {
 
 pub fn Plan.add_part(edit self, kind: Kind, typed: Str) {
   edit parts = @catalog.parts.at(kind)
-  parts.push(Part { name: valid_name(typed, parts.map(part => part.name)) })
+  parts.push(Part { name: distinct_name(typed, parts.map(part => part.name)) })
 }
 
 pub fn Plan.rename_part(edit self, kind: Kind, index: Size, typed: Str) {
   edit parts = @catalog.parts.at(kind)
   var others = parts.map(part => part.name)
   others.remove(index)
-  new_name = valid_name(typed, others)
+  new_name = distinct_name(typed, others)
   old_name = replace(edit parts[index].name, new_name)
   for edit market in @markets {
     edit names = market.requirements.at(kind) else continue
