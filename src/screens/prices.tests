@@ -26,3 +26,11 @@ test "Enter sets the selected part's price, and a blank makes it unknown" {
   expect on_sample(on_plug_g + "4.75\r").app.plan.catalog.price_of(:plug, "G") == 4.75
   expect on_sample(on_plug_g + "\r").screen.contains("+ 3 unknown")
 }
+
+test "an exponent is refused as a price and as the setup cost" {
+  prompt = each("2", "2{down}{down}") + "\r{clear}"
+  refused = on_sample("{prompt}{each("3e2", "1E3", "5e-1")}\r")
+  expect refused.screen.contains("Enter yuan from 0") and refused.app.plan == Plan.sample()
+  expect on_sample("{prompt}1,000\r").screen.contains("¥1,000.00")
+  expect on_sample("{prompt}0.125\r").screen.count("¥0.125") == 2  // The other is a label's.
+}
