@@ -51,3 +51,21 @@ test "no comma is accepted unless it separates thousands" {
     expect with_commas.filter(typed => is_accepted(typed) and not separates_thousands(typed)) == []
   }
 }
+
+// Whether it's digits, with at most a sign before them and a point among them.
+fn is_plain_number(typed: Str) -> Bool {
+  digits = typed.strip_prefix("+") else typed.trim_prefix("-")
+  digits.count(".") <= 1
+    and digits.bytes.any(byte => byte.is_digit())
+    and digits.bytes.all(byte => byte.is_digit() or byte == '.')
+}
+
+test "whatever key is hit by mistake, only a plain number is accepted" {
+  for key in 0x21..=0x7e {
+    for start in ["", "0", "3", "3.", "3.2", "1,000"] {
+      slips = ["", "0", "2", "+2", "-1"].map(end => "{start}{Char(u8(key))}{end}")
+      accepted = slips.filter(typed => is_accepted(typed))
+      expect accepted.filter(typed => not is_plain_number(typed.replace(",", ""))) == []
+    }
+  }
+}
