@@ -18,7 +18,7 @@ There are none.
 - A kettle has one plug, one heater and one label. A label that bears two marks is entered as a part of its own, such as "CE+UKCA".
 - There's one setup cost, paid once by each build. Volumes should cover the same period as that figure.
 - Every language that's ticked is required, and each adds its price to every kettle of the build.
-- Money is in yuan, with up to four decimal places, and is never rounded. A price, the setup cost and a volume each run from 0 to a billion. A comma may only separate thousands.
+- Money is in yuan, with up to four decimal places, and is never rounded. A price, the setup cost and a volume each run from 0 to a billion. A comma may only separate thousands, and an exponent is refused.
 - A blank setup cost blocks every build. A blank price blocks only the builds that could use that part.
 - Taking away a requirement's last tick makes it blank. "None" is a complete answer for languages, and a conflict for a plug, a heater or a label.
 - Of two parts with the same price, the one that was added first is used.

@@ -25,6 +25,7 @@ pub fn parse_price(typed: Str) -> Price? {
 
   if typed.is_blank() { return none }
   digits = without_commas(typed.trim()) else fail InvalidAmount.price
+  if digits.lower_ascii().contains("e") { fail InvalidAmount.price }  // `read` takes "3e2" for 300.
   amount = Yuan.read(digits) else fail InvalidAmount.price
   price = Price.of(amount) else fail InvalidAmount.price
   price
