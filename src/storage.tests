@@ -43,6 +43,18 @@ test "a backup that's restored isn't saved over, even if this run wrote it" {
   expect load(".") == Plan.sample()
 }
 
+test "a plan that this copy was refused isn't its own when a colleague saves the same" {
+  var approved = Plan.sample()
+  approved.approve(1)
+  var own = OwnVersions.new(approved)
+  io.save("plan.json", to_json(Plan.new()))
+  expect save(".", Plan.sample(), edit own) fails ChangedElsewhere {}
+
+  io.save("plan.json", to_json(Plan.sample()))
+  expect save(".", approved, edit own) fails ChangedElsewhere {}
+  expect save_export(".", export.document(approved, Moment.epoch()), own) fails ChangedElsewhere {}
+}
+
 test "a plan that can't be read isn't taken for an empty one" {
   io.make_folders("plan.json")
   expect load(".") fails Unusable { .. }
