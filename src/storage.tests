@@ -55,6 +55,32 @@ test "a plan that this copy was refused isn't its own when a colleague saves the
   expect save_export(".", export.document(approved, Moment.epoch()), own) fails ChangedElsewhere {}
 }
 
+type Version = Int where 0 <= it <= 3
+
+fn plan_of(version: Version) -> Plan {
+  var plan = Plan.new()
+  plan.add_market("{version}")
+  plan
+}
+
+test "a copy replaces only what it last saved, whatever it was refused since" (
+  saves: [(Bool, Version); 10],
+) {
+  var owns = List.filled(2, OwnVersions.new(plan_of(0))), last_saved = [0, 0], on_disk: Version = 0
+  io.save("plan.json", to_json(plan_of(0)))
+  for (is_second, version) in saves {
+    who = if is_second { 1 } else { 0 }
+    if on_disk == last_saved[who] or on_disk == version {
+      save(".", plan_of(version), edit owns[who])
+      (on_disk, last_saved[who]) = (version, version)
+    } else {
+      expect save(".", plan_of(version), edit owns[who]) fails ChangedElsewhere {}
+    }
+
+    expect load(".") == plan_of(on_disk)
+  }
+}
+
 test "a plan that can't be read isn't taken for an empty one" {
   io.make_folders("plan.json")
   expect load(".") fails Unusable { .. }
