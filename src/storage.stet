@@ -49,7 +49,7 @@ fn damaged(detail: Str) -> Unusable {
 pub fn to_json(plan: Plan) -> Text { json.pretty(json.encode(plan)) + "\n" }
 
 // What this run may have left in plan.json: the plan that it last loaded or saved, and those that
-// it has tried to save since, because a save can fail after it has replaced the file.
+// it has begun to write since, because a save can fail after it has replaced the file.
 pub type OwnVersions { plans: List<Frozen<Plan>> }
 
 pub fn OwnVersions.new(loaded: Plan) -> OwnVersions { OwnVersions { plans: [Frozen.of(loaded)] } }
@@ -75,13 +75,17 @@ const longest_wait = 1s
 pub fn save(folder: Path, plan: Plan, edit own: OwnVersions) {
   claim if succeeds { io.update returned _ }
 
-  own.plans.push_unique(Frozen.of(plan))
+  saved = OwnVersions.new(plan)
   io.update("{folder}/plan.json", wait: longest_wait, found => {
-    if found is some(contents) and not own.has(contents) { fail ChangedElsewhere {} }
+    if found is some(contents) and not own.has(contents) and not saved.has(contents) {
+      fail ChangedElsewhere {}
+    }
+
+    own.plans.push_unique(Frozen.of(plan))
     to_json(plan).into_bytes()
   })
 
-  own = OwnVersions.new(plan)
+  own = saved
 }
 
 fn unsaved_name(number: Int) -> Text { "unsaved-{number}.json" }
