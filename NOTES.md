@@ -13,6 +13,9 @@ There are none.
 7. After any change, the screen warns if the export no longer matches the plan.
 8. A copy whose plan has been superseded replaces neither that newer plan nor its export.
 9. Work that can't be saved at the end is kept in a file whenever the folder can take one.
+10. Taking a proposal gives exactly the builds shown, and lowers the total by exactly the saving shown, which is above zero.
+11. Taking a proposal changes only which builds the free markets are in. Every approved build stays approved and unchanged, and no market is lost or becomes blocked.
+12. The Best plan screen says "Cheapest possible" only when that's true.
 
 ## Other rules
 - A kettle has one plug, one heater and one label. A label that bears two marks is entered as a part of its own, such as "CE+UKCA".
@@ -27,13 +30,20 @@ There are none.
 - Any change to a build's markets, volumes, chosen parts, costs or names needs a new approval. If it's changed back, the old approval counts again. A market that's deleted and typed in again goes to the end of its build, which can count as a change.
 - A blocked build is left out of the total and of the mergers, and both say so.
 - The Mergers screen may miss the best group of three or more. With 200 builds that can all share, its search takes some seconds after each change, or minutes if each accepts dozens of parts.
+- A market is free unless its build is approved now, or is blocked. No market joins or leaves such a build in a proposal, and the Best plan screen names it with the reason.
+- That screen's first row is the cheapest proposal, and a tie goes to fewer builds. Then comes the cheapest for each smaller number of builds. A row appears only if its exact total is lower than today's, so a number of builds can be skipped. The same plan always gives the same rows.
+- The screen says "Best found" whenever a family has more than 14 free markets. README.md says what's still promised then.
+- In a proposal, a build made of whole old builds takes the lowest of their numbers. The rest get new numbers, in the order in which their earliest markets were added.
+- Taking a proposal is one change, and records no approval. If it puts a build back just as it was once approved, under the same number, that approval counts again, as after any other change.
+- The search for the best plan runs only while its screen is open. Meanwhile the screen says "Searching", Enter does nothing, and other keys and signals act within a second. Leaving the screen drops an unfinished search. Its rows are kept until the next change or undo. If it breaks down, the screen says so, and the program carries on.
+- A merger's panel names all of its markets. The key help never breaks a line between a key and its meaning.
 - An export has every build, stamped APPROVED, DRAFT or BLOCKED, and the time in UTC. It replaces the last export, and doesn't follow later changes: only `x` writes it.
 - Every screen shows EXPORT OUT OF DATE exactly while specifications.html differs from what `x` would write now, apart from its time. With no export there's no warning, and one that can't be read is out of date. `x` can't replace one that it may not read. Outside changes to it are noticed at the next start or `x`. The warning never hides NOT SAVED.
 - When a market or a part is added or renamed, its name has to differ from the other markets', or those of the other parts of its kind. Case doesn't count. Full-width letters, digits, punctuation and spaces (U+FF01 to U+FF60, and U+3000) count as the ordinary ones. U+00AD, U+200B to U+200F, U+2060 and U+FEFF are ignored, and a name that's then blank is refused.
 - A name is stored as typed, less the spaces at its ends. It can't have control characters, which include U+200E and U+200F.
 - A saved plan's names need only differ by more than case, so one with names that look alike opens, and can be edited and saved. Renaming one of those needs a name that's distinct.
 - A part can't be deleted while a market has it ticked.
-- The panel that explains the selection grows to half of the screen. What still doesn't fit ends in …, and the export has it all for each build.
+- The panel that explains the selection grows to half of the screen. On Markets and Sharing, what still doesn't fit ends in …, and the export has it all for each build. On Mergers it scrolls. The panel on Best plan takes all the room that the rows leave, and scrolls too.
 - Undo goes back as far as the start of the run. It may take back a build number that's been exported, and the export is then out of date.
 - Only one copy of the program can have a folder open. It refuses a damaged plan.json, including one with a build or an approval whose number hasn't been given out yet. Edit that by hand only while the program is closed.
 - A save fails if plan.json has been changed from outside: by hand, from a backup, or by a second copy that got in because the folder or its .lock was replaced. The two plans aren't combined. A plan.json that has been deleted is written again.
