@@ -4,6 +4,7 @@ import extra/term_ui as ui
 import ./amounts { cost_text }
 import ./app { App, Screen }
 import ./plan { Build, known_cost }
+import ./screens/key_help { KeyHelp }
 import ./screens/markets
 import ./screens/pairs
 import ./screens/prices
@@ -11,6 +12,10 @@ import ./screens/styles
 import ./screens/suggestions
 
 pub fn show(edit app: App) {
+  with KeyHelp = key_help.Listed.new() { show_all(edit app) }
+}
+
+fn show_all(edit app: App) {
   ui.intercept_keys(_ => {
     app.notice.clear()
     false
@@ -35,13 +40,18 @@ pub fn show(edit app: App) {
     :suggestions => suggestions.show(edit app, builds, rows)
   })
 
-  if ui.is_pressed(:char('x'), help: "export") { app.wants_export = true }
-  if ui.is_pressed(:char('u'), help: "undo") { app.undo() }
-  if ui.is_pressed(:char('q'), help: "quit") { ui.quit() }
+  if app.move_choice is none { common_keys(edit app) }
   if not app.notice.is_empty() { ui.text(app.notice, style: styles.heading) }
   if app.save_error is some(error) { ui.text("NOT SAVED: {error}", style: styles.bad) }
-  ui.key_help()
+  if app.prompt is not none { KeyHelp.clear() }  // A prompt names its own keys.
+  key_help.show()
   prompt_dialog(edit app)
+}
+
+fn common_keys(edit app: App) {
+  if key_help.is_pressed(:char('x'), help: "export") { app.wants_export = true }
+  if key_help.is_pressed(:char('u'), help: "undo") { app.undo() }
+  if key_help.is_pressed(:char('q'), help: "quit") { ui.quit() }
 }
 
 fn tabs(edit app: App) {

@@ -6,6 +6,7 @@ import /src/catalog { Catalog }
 import /src/obstacles
 import /src/plan { Build, Plan }
 import ./detail_panel
+import ./key_help
 import ./move_dialog
 import ./sideways
 import ./styles
@@ -36,13 +37,13 @@ fn welcome(edit app: App) {
     ui.text("Press 2 to enter the setup cost and the parts, and a here to add each market.")
     if app.plan == Plan.new() {
       ui.text("Or press s to fill it with a sample.")
-      if ui.is_pressed(:char('s'), help: "sample") {
+      if key_help.is_pressed(:char('s'), help: "sample") {
         app.change((edit plan) => plan = Plan.sample())
       }
     }
   })
 
-  if ui.is_pressed(:char('a'), help: "add market") { app.ask(:new_market) }
+  if key_help.is_pressed(:char('a'), help: "add market") { app.ask(:new_market) }
 }
 
 fn details(catalog: Catalog, build: Build) {
@@ -58,19 +59,19 @@ fn details(catalog: Catalog, build: Build) {
 
 fn requirement_keys(edit app: App, column: Column) {
   market = app.market
-  if column.part is some(part) and ui.is_pressed(:char(' '), help: "tick") {
+  if column.part is some(part) and key_help.is_pressed(:char(' '), help: "tick") {
     app.change((edit plan) => plan.toggle(market, column.kind, part))
   }
 
-  if ui.is_pressed(:char('b'), help: "blank") {
+  if key_help.is_pressed(:char('b'), help: "blank") {
     app.change((edit plan) => plan.set_blank(market, column.kind))
   }
 
-  if ui.is_pressed(:char('n'), help: "none") {
+  if key_help.is_pressed(:char('n'), help: "none") {
     app.change((edit plan) => plan.set_none(market, column.kind))
   }
 
-  if ui.is_pressed(:char('p'), help: "add part") { app.ask(:new_part(column.kind)) }
+  if key_help.is_pressed(:char('p'), help: "add part") { app.ask(:new_part(column.kind)) }
 }
 
 // Approval isn't on Enter, where one press too many after a prompt would approve a build.
@@ -79,27 +80,27 @@ fn approval_key(edit app: App, build: Build) {
     number == build.number and last ui.is_pressed(:char('y')) returned true
   }
 
-  if build.status is not :approved and ui.is_pressed(:char('y'), help: "approve") {
+  if build.status is not :approved and key_help.is_pressed(:char('y'), help: "approve") {
     app.change((edit plan) => plan.approve(build.number)) catch refusal {
       app.notice = refusal.message()
     }
   }
 
-  if app.plan.approvals.has(build.number) and ui.is_pressed(:char('w'), help: "withdraw") {
+  if app.plan.approvals.has(build.number) and key_help.is_pressed(:char('w'), help: "withdraw") {
     app.change((edit plan) => plan.withdraw_approval(build.number))
   }
 }
 
 fn market_keys(edit app: App) {
   market = app.market
-  if app.plan.markets.size > 1 and ui.is_pressed(:char('m'), help: "move to a build") {
+  if app.plan.markets.size > 1 and key_help.is_pressed(:char('m'), help: "move to a build") {
     app.move_choice = 0
   }
 
-  if ui.is_pressed(:char('v'), help: "volume") { app.ask(:volume(market)) }
-  if ui.is_pressed(:char('a'), help: "add market") { app.ask(:new_market) }
-  if ui.is_pressed(:char('r'), help: "rename") { app.ask(:market_name(market)) }
-  if ui.is_pressed(:char('d'), help: "delete") {
+  if key_help.is_pressed(:char('v'), help: "volume") { app.ask(:volume(market)) }
+  if key_help.is_pressed(:char('a'), help: "add market") { app.ask(:new_market) }
+  if key_help.is_pressed(:char('r'), help: "rename") { app.ask(:market_name(market)) }
+  if key_help.is_pressed(:char('d'), help: "delete") {
     app.notice = "Deleted {app.plan.markets[market].name}. Press u to undo."
     app.change((edit plan) => plan.remove_market(market))
   }

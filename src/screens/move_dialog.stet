@@ -6,12 +6,14 @@ import /src/app { App }
 import /src/market { names_of }
 import /src/plan { Plan }
 import /src/sharing { Destination, Effect }
+import ./key_help { KeyHelp }
 import ./styles
 
 pub fn show(edit app: App) {
   selected = app.move_choice else return
   market = app.market
   destinations = sharing.destinations(app.plan, market)
+  KeyHelp.clear()  // Only the dialog's own keys work.
   ui.dialog("move", "Move {app.plan.markets[market].name} to", width: :fixed(74), () => {
     height: ui.Length = :fixed(min(destinations.size, 12))
     chosen = ui.list("builds", destinations.size, selected, height: height, row => {
@@ -26,12 +28,12 @@ pub fn show(edit app: App) {
 
     app.move_choice = chosen
 
-    if ui.is_pressed(:enter, help: "move") {
+    if key_help.is_pressed(:enter, help: "move") {
       app.change((edit plan) => sharing.move(edit plan, market, destinations[chosen]))
       app.move_choice = none
     }
 
-    if ui.is_pressed(:escape, help: "cancel") { app.move_choice = none }
+    if key_help.is_pressed(:escape, help: "cancel") { app.move_choice = none }
   })
 }
 

@@ -4,6 +4,7 @@ import extra/term_ui as ui
 import /src/amounts { Price, price_text }
 import /src/app { App }
 import /src/catalog { Catalog, Kind }
+import ./key_help
 import ./styles
 
 const indent = "  "
@@ -45,19 +46,19 @@ pub fn show(edit app: App, columns: Size) {
   })
 
   match rows[app.price_row] {
-    :setup_cost => if ui.is_pressed(:enter, help: "set cost") { app.ask(:setup_cost) }
+    :setup_cost => if key_help.is_pressed(:enter, help: "set cost") { app.ask(:setup_cost) }
     :heading(kind) => add_key(edit app, kind)
     :part(kind, index) => {
-      if ui.is_pressed(:enter, help: "set price") { app.ask(:price(kind, index)) }
+      if key_help.is_pressed(:enter, help: "set price") { app.ask(:price(kind, index)) }
       add_key(edit app, kind)
-      if ui.is_pressed(:char('r'), help: "rename") { app.ask(:part_name(kind, index)) }
-      if ui.is_pressed(:char('d'), help: "delete") { delete(edit app, kind, index) }
+      if key_help.is_pressed(:char('r'), help: "rename") { app.ask(:part_name(kind, index)) }
+      if key_help.is_pressed(:char('d'), help: "delete") { delete(edit app, kind, index) }
     }
   }
 }
 
 fn add_key(edit app: App, kind: Kind) {
-  if ui.is_pressed(:char('a'), help: "add {kind.name}") { app.ask(:new_part(kind)) }
+  if key_help.is_pressed(:char('a'), help: "add {kind.name}") { app.ask(:new_part(kind)) }
 }
 
 fn delete(edit app: App, kind: Kind, index: Size) {

@@ -6,6 +6,7 @@ import /src/market { names_of }
 import /src/mergers { Merger }
 import /src/plan { Build, Plan }
 import ./detail_panel
+import ./key_help
 import ./styles
 
 pub fn show(edit app: App, builds: [Build], rows: Size) {
@@ -30,7 +31,7 @@ pub fn show(edit app: App, builds: [Build], rows: Size) {
 
   chosen = suggested.value[app.merger_row]
   details(chosen, builds.filter(build => chosen.builds.has(build.number)), rows)
-  if ui.is_pressed(:enter, help: "merge") {
+  if key_help.is_pressed(:enter, help: "merge") {
     app.merge(chosen)
     app.notice = "Merged, which saves {cost_text(chosen.saving())}."
     app.merger_row = 0
