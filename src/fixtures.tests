@@ -115,3 +115,26 @@ pub fn plan_from(prices: DrawnCatalog, drawn: [DrawnMarket]) -> Plan {
 
   plan
 }
+
+// Markets M1 and on, which can all share, each in a build of its own. Market Mn has n × 5,000
+// kettles, and requires a language Ln that no other does.
+pub fn graded_markets(count: Size) -> Plan {
+  var plan = Plan.new()
+  plan.set_setup_cost(60_000)
+  prices: [(Kind, Price); 3] = [(:plug, 3), (:heater, 11), (:label, 1)]
+  for (kind, price) in prices {
+    plan.add_part(kind, "{kind.title}-1")
+    plan.set_price(kind, 0, price)
+  }
+
+  for index in 0..count {
+    plan.add_part(:language, "L{index + 1}")
+    plan.set_price(:language, index, 0.2)
+    plan.add_market("M{index + 1}")
+    plan.set_volume(index, (index + 1) * 5000)
+    plan.toggle(index, :language, index)
+    for (kind, _) in prices { plan.toggle(index, kind, 0) }
+  }
+
+  plan
+}

@@ -37,7 +37,7 @@ fn show_all(edit app: App) {
     :markets => markets.show(edit app, builds, rows)
     :prices => prices.show(edit app, columns)
     :pairs => pairs.show(edit app, rows)
-    :suggestions => suggestions.show(edit app, builds, rows)
+    :suggestions => suggestions.show(edit app, builds, columns, rows)
   })
 
   if app.move_choice is none { common_keys(edit app) }

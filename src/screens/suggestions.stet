@@ -1,5 +1,6 @@
 // The mergers that would lower the total cost.
 import extra/term_ui as ui
+import extra/tui { Run }
 import /src/amounts { cost_text }
 import /src/app { App }
 import /src/market { names_of }
@@ -9,7 +10,7 @@ import ./detail_panel
 import ./key_help
 import ./styles
 
-pub fn show(edit app: App, builds: [Build], rows: Size) {
+pub fn show(edit app: App, builds: [Build], columns: Size, rows: Size) {
   suggested = app.suggestions()
   blocked = builds.filter(build => build.kettle is none)
   if not blocked.is_empty() {
@@ -30,7 +31,9 @@ pub fn show(edit app: App, builds: [Build], rows: Size) {
   })
 
   chosen = suggested.value[app.merger_row]
-  details(chosen, builds.filter(build => chosen.builds.has(build.number)), rows)
+  merged = builds.filter(build => chosen.builds.has(build.number))
+  paragraphs = details(app.plan, chosen, merged)
+  detail_panel.scrolling("Merge {numbers(merged)}", paragraphs, columns, detail_panel.half_of(rows))
   if key_help.is_pressed(:enter, help: "merge") {
     app.merge(chosen)
     app.notice = "Merged, which saves {cost_text(chosen.saving())}."
@@ -47,18 +50,17 @@ fn title(plan: Plan, merger: Merger) -> Text {
   merger.builds.map(number => names_of(plan.markets_in([number]))).join(" + ")
 }
 
-fn details(merger: Merger, merged: [Build], rows: Size) {
-  detail_panel.show("Merge {numbers(merged)}", rows, () => {
-    ui.text(
-      "{cost_text(merger.cost_apart())} apart, {cost_text(merger.together.total_cost())} together."
-    )
-    if merged.any(build => build.status is :approved) {
-      ui.text(
-        "This changes an approved build, so it will need a new approval.",
-        style: styles.unknown,
-      )
-    }
+fn details(plan: Plan, merger: Merger, merged: [Build]) -> List<Run> {
+  together = cost_text(merger.together.total_cost())
+  var paragraphs: List<Run> = [
+    Run { text: "{cost_text(merger.cost_apart())} apart, {together} together." },
+  ]
+  if merged.any(build => build.status is :approved) {
+    paragraphs.push(Run {
+      text: "This changes an approved build, so it will need a new approval.",
+      style: styles.unknown,
+    })
+  }
 
-    ui.text(merger.together.describe())
-  })
+  paragraphs + [Run { text: title(plan, merger) }, Run { text: merger.together.describe() }]
 }
