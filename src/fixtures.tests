@@ -1,4 +1,5 @@
 // Markets and catalogs for the tests of several modules.
+import random
 import ./amounts { Price, Yuan }
 import ./catalog { Catalog, Kind, Part }
 import ./market { Market }
@@ -134,6 +135,38 @@ pub fn graded_markets(count: Size) -> Plan {
     plan.set_volume(index, (index + 1) * 5000)
     plan.toggle(index, :language, index)
     for (kind, _) in prices { plan.toggle(index, kind, 0) }
+  }
+
+  plan
+}
+
+// Markets with no blanks, some of which share a build. The seed also settles how many parts they
+// accept, whether a price is blank, and whether the figures are so small that ties are common.
+pub fn random_plan(seed: u32, count: Size, parts: Size = 3) -> Plan {
+  var rng = random.new(seed), plan = Plan.new()
+  spread = if rng.below(3) == 0 { 3 } else { 100 }
+  odds_of_accepting = 1 + rng.below(8)
+  plan.set_setup_cost(Price.of(Yuan.units(rng.below(spread * spread))))
+  for kind in Kind.all {
+    for part in 0..parts {
+      plan.add_part(kind, "p{part}")
+      if rng.below(10 * parts) > 0 {
+        plan.set_price(kind, part, Price.of(Yuan.units(rng.below(spread))))
+      }
+    }
+  }
+
+  for index in 0..count {
+    plan.add_market("m{index}")
+    plan.set_volume(index, rng.below(spread))
+    if rng.below(3) == 0 { plan.assign(index, plan.markets[rng.below(index + 1)].build) }
+    for kind in Kind.all {
+      plan.set_none(index, kind)
+      odds = if kind is :language { 1 } else { odds_of_accepting }
+      for part in 0..parts {
+        if rng.below(odds + 1) > 0 { plan.toggle(index, kind, part) }
+      }
+    }
   }
 
   plan

@@ -1,6 +1,6 @@
 // A plain model of a plan, written from SPEC.md and NOTES.md. It uses none of the program's rules.
 // A tick refers to a part by an id, so it doesn't depend on the part's name or position.
-import ./amounts { Price, Volume }
+import ./amounts { Cost, Price, Volume }
 import ./catalog { Catalog, Kind, Part }
 import ./market { BuildNumber, Market }
 import ./sample
@@ -26,13 +26,16 @@ pub data Model {
   last_build: BuildNumber,
 }
 
-pub fn Model.sample() -> Model {
-  var model = Model { setup_cost: sample.prices.setup_cost, last_build: 9 }
+pub fn Model.sample() -> Model { Model.of(sample.prices, sample.markets) }
+
+pub fn Model.of(catalog: Catalog, markets: [Market]) -> Model {
+  last_build = markets.map(market => market.build).max() else panic("it has markets")
+  var model = Model { setup_cost: catalog.setup_cost, last_build }
   for kind in Kind.all {
-    for part in sample.prices.parts.at(kind) { model.add_part(kind, part.name, part.price) }
+    for part in catalog.parts.at(kind) { model.add_part(kind, part.name, part.price) }
   }
 
-  for market in sample.markets {
+  for market in markets {
     var added = ModelMarket { name: market.name, build: market.build, volume: market.volume }
     for part in model.parts {
       names = market.requirements.at(part.kind) else continue
@@ -132,4 +135,62 @@ pub fn Model.plan_markets(self) -> List<Market> {
 
     market
   })
+}
+
+pub fn Model.numbers(self) -> List<BuildNumber> {
+  Set.of(@markets.map(market => market.build)).keys()
+}
+
+pub fn Model.total(self) -> Cost {
+  var total: Cost = 0
+  for sheet in @numbers().filter_map(number => @sheet(number)) {
+    total += sheet.setup_cost.units
+    for (_, volume) in sheet.orders {
+      for (_, _, price) in sheet.parts { total += i128(volume) * price.units }
+    }
+  }
+
+  total
+}
+
+pub fn Model.have_common_parts(self, group: [Size]) -> Bool {
+  [Kind.plug, :heater, :label].all(kind => @parts.any(part => {
+    part.kind == kind and group.all(market => @markets[market].ticks.has(part.id))
+  }))
+}
+
+// Every way to divide these markets that has no conflict.
+fn Model.divisions(self, markets: [Size]) -> List<List<List<Size>>> {
+  market = markets.first() else return [[]]
+  var found = List<List<List<Size>>>()
+  for groups in @divisions(markets[1..]) {
+    found.push(groups + [[market]])
+    for index in 0..groups.size {
+      var joined = copy groups
+      joined[index].push(market)
+      if @have_common_parts(joined[index]) { found.push(joined) }
+    }
+  }
+
+  found
+}
+
+// Regroups these markets in every way that blocks none of them. Returns the whole plan's lowest
+// total for each number of builds.
+pub fn Model.lowest_totals(self, moving: [Size]) -> Map<Int, Cost> {
+  var lowest = Map<Int, Cost>(), tried = copy self
+  for groups in @divisions(moving) {
+    var is_blocked = false
+    for group in groups {
+      number = tried.new_build()
+      for market in group { tried.markets[market].build = number }
+      if tried.sheet(number) is none { is_blocked = true }
+    }
+
+    if is_blocked { continue }
+    (builds, total) = (tried.numbers().size, tried.total())
+    lowest[builds] = min(lowest.get(builds) else total, total)
+  }
+
+  lowest
 }
