@@ -194,3 +194,25 @@ pub fn Model.lowest_totals(self, moving: [Size]) -> Map<Int, Cost> {
 
   lowest
 }
+
+pub fn Model.free_markets(self) -> List<Size> {
+  List<Size>.filled_by(@markets.size, index => index).filter(index => {
+    number = @markets[index].build
+    @sheet(number) is not none and not @is_approved(number)
+  })
+}
+
+pub fn Model.largest_family(self) -> Int {
+  var left = @free_markets(), largest = 0
+  while left.pop() is some(first) {
+    var family: List<Size> = [first]
+    while left.find_where(other => family.any(member => @have_common_parts([member, other])))
+        is some(at) {
+      family.push(left.remove(at))
+    }
+
+    largest = max(largest, family.size)
+  }
+
+  largest
+}

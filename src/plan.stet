@@ -276,6 +276,9 @@ pub data Build {
   status: Status,
 }
 
+// Whether a proposal may regroup its markets.
+pub fn Build.is_free(self) -> Bool { @kettle is not none and @status is not :approved }
+
 // It has just the markets that have its number, and the cheapest kettle for them if there is one.
 pub spec fn is_build_of(build: Build, plan: Plan) -> Bool {
   build.markets == plan.markets.filter(market => market.build == build.number)
@@ -331,6 +334,14 @@ pub fn Plan.builds(self) -> List<Build> {
   claim every build in result { build == @build(build.number) }
 
   @build_numbers().map(number => @build(number))
+}
+
+// The positions of the markets that a proposal may regroup.
+pub fn Plan.free_markets(self) -> List<Size> {
+  free = Set.of(@builds().filter(build => build.is_free()).map(build => build.number))
+  List<Size>
+    .filled_by(@markets.size, index => index)
+    .filter(index => free.has(@markets[index].build))
 }
 
 pub spec fn cost_if_known(kettle: Specification?) -> Int {

@@ -82,6 +82,10 @@ pub fn Pricer.needs_of(self, group: [Size]) -> Needs {
   needs
 }
 
+pub fn Pricer.has_common_parts(self, needs: Needs) -> Bool {
+  @kinds.all(((start, end)) => needs.accepted.count_in(start, end) > 0)
+}
+
 // This is none if their build would be blocked. A blank price can block a few markets and not a
 // larger group that has them all, since another market may rule that part out.
 pub fn Pricer.cost(self, needs: Needs) -> Cost? {
