@@ -216,3 +216,28 @@ pub fn Model.largest_family(self) -> Int {
 
   largest
 }
+
+// The number of builds and the total of each row of the Best plan screen.
+pub fn Model.best_rows(self) -> List<(Int, Cost)> {
+  lowest = @lowest_totals(@free_markets())
+  (_, most) = lowest.map((builds, total) => (total, builds)).min() else panic("today's is one")
+  var rows = List<(Int, Cost)>()
+  for builds in reverse 0..most + 1 {
+    if lowest.get(builds) is some(total) and total < @total() { rows.push((builds, total)) }
+  }
+
+  rows
+}
+
+// Puts the markets that have the same label in one build. It chooses the numbers itself.
+pub fn Model.regroup(edit self, labels: [BuildNumber]) {
+  was = @markets.map(market => market.build)
+  everyone = List<Size>.filled_by(was.size, index => index)
+  for label in Set.of(labels) {
+    group = everyone.filter(index => labels[index] == label)
+    sources = group.map(index => was[index])
+    is_whole = everyone.all(index => group.has(index) == sources.has(was[index]))
+    number = if is_whole { sources.sorted()[0] } else { @new_build() }
+    for index in group { @markets[index].build = number }
+  }
+}
