@@ -4,6 +4,7 @@ import ./export { LastExport }
 import ./field { Field }
 import ./mergers { Merger }
 import ./plan { Plan, Refusal, known_cost }
+import ./proposals { Answer }
 import ./storage { OwnVersions }
 
 pub table Screen | key: Char | title: Str {
@@ -11,15 +12,20 @@ pub table Screen | key: Char | title: Str {
   prices         | '2'       | "Prices"
   pairs          | '3'       | "Sharing"
   suggestions    | '4'       | "Mergers"
+  best_plan      | '5'       | "Best plan"
 }
 
 pub data Prompt { field: Field, typed: Text, error: Text = "" }
+
+// The search for the best plan, which runs in the background.
+pub type Search = pending | found(Frozen<Answer>) | failed(reason: Text)
 
 pub type App {
   pub readonly plan: Plan,
   earlier_plans: List<Frozen<Plan>> = [],
   // The search can be slow, so its answer is kept until the plan changes.
   found_mergers: Frozen<List<Merger>>? = none,
+  pub readonly search: Search = :pending,
   pub readonly is_unsaved: Bool = false,
   pub own_versions: OwnVersions,
   pub save_error: Text? = none,
@@ -33,6 +39,7 @@ pub type App {
   pub column: Size = 0,
   pub other_market: Size = 0,
   pub merger_row: Size = 0,
+  pub proposal_row: Size = 0,
   pub price_row: Size = 0,
   // The selected row of the dialog that moves a market, while that's open.
   pub move_choice: Size? = none,
@@ -90,6 +97,7 @@ pub fn App.undo(edit self) {
 fn App.set_plan(edit self, take plan: Plan) {
   @plan = plan
   @found_mergers = none
+  (@search, @proposal_row) = (:pending, 0)
   @is_unsaved = true
   @is_export_stale = @last_export.is_stale(@plan)
   @market = min(@market, max(@plan.markets.size - 1, 0))
@@ -101,6 +109,12 @@ pub fn App.suggestions(edit self) -> Frozen<List<Merger>> {
   found = @found_mergers else Frozen.of(mergers.suggest(@plan))
   @found_mergers = found
   found
+}
+
+// An answer for any other plan is ignored.
+pub fn App.record_search(edit self, take search: Search) {
+  if search is :found(answer) and answer.plan != @plan { return }
+  @search = search
 }
 
 pub fn App.mark_saved(edit self) { (@is_unsaved, @save_error) = (false, none) }

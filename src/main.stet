@@ -5,10 +5,12 @@ import cli
 import io
 import screen_io { ScreenIo }
 import sockets
+import tasks
 import terminal
 import unix { SignalKind }
 import extra/term_ui as ui
 import ./app { App }
+import ./background { Searcher }
 import ./export
 import ./mergers
 import ./plan { Plan }
@@ -61,15 +63,22 @@ fn export_if_wanted(folder: Path, edit app: App) {
   app.set_last_export(storage.load_export(folder))
 }
 
+fn run_view(folder: Path, edit app: App) -> ui.Ending {
+  options = ui.Options { theme: styles.theme, uses_mouse: false, uses_alt: false }
+  ui.run(edit app, options, (edit draft, edit provider) => with ui.View = edit provider {
+    view.show(edit draft)
+    autosave(folder, edit draft)
+    export_if_wanted(folder, edit draft)
+    background.keep_up(edit draft)
+  })
+}
+
 // Takes over the terminal, runs the view until it ends, and then puts the terminal back.
 fn run_on_screen(folder: Path, edit app: App) -> (ui.Ending, SignalKind?) {
-  options = ui.Options { theme: styles.theme, uses_mouse: false, uses_alt: false }
   terminal.full_screen(time_to_stop, screen => with ScreenIo = screen.io() {
-    ui.run(edit app, options, (edit draft, edit provider) => with ui.View = edit provider {
-      view.show(edit draft)
-      autosave(folder, edit draft)
-      export_if_wanted(folder, edit draft)
-    })
+    with Searcher = background.Request.new() {
+      tasks.cancel_when(() => run_view(folder, edit app), () => background.serve())
+    }
   })
 }
 

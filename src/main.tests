@@ -1,5 +1,6 @@
 // These tests run the real main on a simulated machine.
 import json
+import sim
 import tasks
 import extra/tui
 import server/scenarios {
@@ -537,5 +538,53 @@ test "a signal doesn't cut short the keeping of unsaved work" with scenarios {
     _ = tasks.sleep(100ms)
     program.signal(each(:int, :term, :hup, :quit))
     expect program.wait_for_exit(10s) == 1 and kept_setup_cost(1) == 500
+  })
+}
+
+test "5 searches in the background, and again after each change or undo" with scenarios {
+  scenarios.run(main, autostart: false, () => {
+    program = open_sample()
+    press(program, "5", "saves ¥77,190.00")
+    press(program, "1{down}{down}y5", "8 builds: ¥17,119,300.00")
+    press(program, "u", "saves ¥77,190.00")
+    expect quit(program) == 0
+  })
+}
+
+test "an answer isn't shown if the plan changes as it arrives" with scenarios {
+  scenarios.run(main, autostart: false, () => {
+    program = open_sample()
+    program.type_text("{down}{down}y5")
+    _ = tasks.sleep(each(0ms, 1ms, 49ms, 50ms, 51ms))
+    press(program, each("u", "1u5"), "saves ¥77,190.00")
+    _ = tasks.sleep(1s)
+    expect screen(program).count("saves") == 2 and not screen(program).contains("8 builds")
+  })
+}
+
+test "the program can be stopped in any way while it says Searching" with scenarios {
+  scenarios.run(main, autostart: false, () => {
+    program = open_sample()
+    program.type_text("5")
+    _ = tasks.sleep(10ms)
+    expect screen(program).contains("Searching")
+    how = each(Stop.all)
+    stop(program, how)
+    expect program.exit_code() == how.exit_code
+    expect read_file("kettle/plan.json") == storage.to_json(Plan.sample())
+  })
+}
+
+test "a search that panics is reported, and the program carries on" with scenarios {
+  scenarios.run(main, autostart: false, () => {
+    sim.allow_panics(1)
+
+    // There are no numbers left for the builds of a split.
+    last = `"next_build": ` + "{Int.max_value()}"
+    write_file("kettle/plan.json", storage.to_json(Plan.sample()).replace(`"next_build": 10`, last))
+    program = open_plan()
+    press(program, "1{down}{down}m\r5", "The search broke down")
+    press(program, "u", "saves ¥77,190.00")
+    expect quit(program) == 0
   })
 }

@@ -2,6 +2,7 @@
 import extra/term_ui as ui
 import ./app { App }
 import ./plan { Plan }
+import ./proposals
 import ./screens/styles
 import ./view
 
@@ -12,13 +13,33 @@ pub const left = "\x1b[D"
 pub const escape = "\x1b"
 pub const clear = "\x15"
 
+// This isn't a key. It lets the search for the best plan finish.
+pub const wait = "⏳"
+
 pub data Outcome { app: App, screen: Text }
 
 pub fn type_into(plan: Plan, keys: Str, size: (Int, Int) = (80, 24)) -> Outcome {
   var app = App.new(plan), session = ui.Session.new(size, styles.theme)
-  session.send_keys(keys, uses_alt: false)
-  frame = session.render((edit provider) => with ui.View = edit provider { view.show(edit app) })
-  Outcome { app, screen: frame.text() }
+  var screen = ""
+  for index, run in keys.split_text(wait).list() {
+    if index > 0 {
+      finish_search(edit app)
+      _ = render(edit session, edit app)
+    }
+
+    session.send_keys(run, uses_alt: false)
+    screen = render(edit session, edit app)
+  }
+
+  Outcome { app, screen }
+}
+
+fn render(edit session: ui.Session, edit app: App) -> Text {
+  session.render((edit provider) => with ui.View = edit provider { view.show(edit app) }).text()
+}
+
+pub fn finish_search(edit app: App) {
+  app.record_search(:found(Frozen.of(proposals.find(app.plan))))
 }
 
 pub fn on_sample(keys: Str) -> Outcome { type_into(Plan.sample(), keys) }

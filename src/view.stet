@@ -1,15 +1,16 @@
 // What surrounds every screen: the tabs, the totals, the prompt and the keys that always work.
 import unicode
 import extra/term_ui as ui
-import ./amounts { cost_text }
 import ./app { App, Screen }
 import ./plan { Build, known_cost }
+import ./screens/best_plan
 import ./screens/key_help { KeyHelp }
 import ./screens/markets
 import ./screens/pairs
 import ./screens/prices
 import ./screens/styles
 import ./screens/suggestions
+import ./screens/wording
 
 pub fn show(edit app: App) {
   with KeyHelp = key_help.Listed.new() { show_all(edit app) }
@@ -38,6 +39,7 @@ fn show_all(edit app: App) {
     :prices => prices.show(edit app, columns)
     :pairs => pairs.show(edit app, rows)
     :suggestions => suggestions.show(edit app, builds, columns, rows)
+    :best_plan => best_plan.show(edit app, builds, columns)
   })
 
   if app.move_choice is none { common_keys(edit app) }
@@ -62,11 +64,8 @@ fn tabs(edit app: App) {
   }
 }
 
-// A total that leaves builds out says so, or a conflict would look like a saving.
 fn totals(builds: [Build]) -> Text {
-  blocked = builds.count(build => build.kettle is none)
-  known = "{builds.size.with_noun("build", "builds")}: {cost_text(known_cost(builds))}"
-  if blocked == 0 { known } else { "{known} + {blocked} unknown" }
+  wording.totals(builds.size, known_cost(builds), builds.count(build => build.kettle is none))
 }
 
 fn prompt_dialog(edit app: App) {

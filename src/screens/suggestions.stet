@@ -9,6 +9,7 @@ import /src/plan { Build, Plan }
 import ./detail_panel
 import ./key_help
 import ./styles
+import ./wording { numbers }
 
 pub fn show(edit app: App, builds: [Build], columns: Size, rows: Size) {
   suggested = app.suggestions()
@@ -39,11 +40,6 @@ pub fn show(edit app: App, builds: [Build], columns: Size, rows: Size) {
     app.notice = "Merged, which saves {cost_text(chosen.saving())}."
     app.merger_row = 0
   }
-}
-
-fn numbers(builds: [Build]) -> Text {
-  noun = if builds.size == 1 { "build" } else { "builds" }
-  "{noun} {builds.map(build => "{build.number}").join(", ")}"
 }
 
 fn title(plan: Plan, merger: Merger) -> Text {

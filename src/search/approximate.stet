@@ -75,8 +75,8 @@ fn Draft.best_host(self, pricer: Pricer, needs: Needs, own: Size) -> (Size, Cost
 }
 
 fn Draft.add_to(edit self, pricer: Pricer, host: Size, markets: [Size]) {
-  @builds[host] =
-    build_of(pricer, @builds[host].markets + markets) else panic("best_host has priced this build")
+  joined = @builds[host].markets + markets
+  @builds[host] = build_of(pricer, joined) else panic("best_host has priced this build")
 }
 
 // This may cost more than before. It's none if no two builds can be merged.

@@ -1,0 +1,96 @@
+import /src/fixtures
+import /src/proposals
+import /src/typist { down, on_sample, right, type_into, wait }
+
+// The screen's lines, without their borders and padding.
+fn lines_of(screen: Str) -> List<Text> {
+  screen.lines().map(line => line.replace("│", "").replace("┃", "").words().list().join(" "))
+}
+
+fn rows_of(screen: Str) -> List<Text> {
+  lines_of(screen).filter(line => line.contains(": ¥") and line.contains("saves"))
+}
+
+const sample_rows: List<Text> = [
+  "7 builds: ¥17,101,300.00 + 1 unknown saves ¥77,190.00",
+  "6 builds: ¥17,113,050.00 + 1 unknown saves ¥65,440.00",
+]
+
+test "the sample has two rows, and the selected one's builds are shown" {
+  screen = on_sample("5{wait}").screen
+  expect lines_of(screen)[2..4]
+    == ["Cheapest possible", "Left alone, as blocked by a blank: build 9."]
+  expect rows_of(screen) == sample_rows and screen.count("Build ") == 2
+  expect lines_of(screen).join("\n").contains("""
+    Build 2: ¥2,203,400.00
+    France, from build 2
+    Belgium, from build 3
+    Plug E/F, heater 230V, label CE, manual in de, fr, nl.
+    Build 4: ¥3,793,500.00
+    Britain, from build 4
+    Ireland, from build 5
+    Plug G, heater 230V, label CE+UK, manual in en.
+    """)
+  expect on_sample("5{wait}{down}").screen.contains("Germany, from build 1")
+}
+
+test "until the answer comes, it says only that it's searching" {
+  screen = on_sample("5").screen
+  expect screen.contains("Searching") and rows_of(screen).is_empty()
+  expect not screen.contains(each("Cheapest possible", "Best found", "No regrouping"))
+}
+
+test "builds that are blocked are named, even with no rows" {
+  var plan = Plan.sample()
+  plan.assign(4, 2)
+  screen = type_into(plan, "5{wait}").screen
+  expect screen.contains("blocked by a conflict: build 2.")
+    and screen.contains("blocked by a blank: build 9.")
+  expect rows_of(screen).is_empty() and screen.contains("No regrouping was found")
+}
+
+test "a large family gets Best found, even with no rows" {
+  var plan = fixtures.graded_markets(15)
+  has_rows = each(true, false)
+  if not has_rows { plan.set_setup_cost(0) }
+  screen = type_into(plan, "5{wait}").screen
+  expect screen.contains("Best found") and not screen.contains("Cheapest possible")
+  expect rows_of(screen).is_empty() != has_rows
+}
+
+// All that scrolling brings into the panel at 80 by 24, as one line.
+fn pages(plan: Plan, row: Size) -> Text {
+  var seen = ""
+  for page in 0..3 {
+    screen = type_into(plan, "5{wait}" + down.repeat(row) + right.repeat(page)).screen
+    panel = screen.lines().filter(line => line.starts_with("│")).join("\n")
+    seen.add(lines_of(panel).join(" ") + " ")
+  }
+
+  seen
+}
+
+test "every market, part and language of each row can be read" {
+  set_time_limit(120s)
+  plan = fixtures.graded_markets(14)
+  for row, proposal in proposals.find(plan).rows {
+    seen = pages(plan, row)
+    for build in plan.regrouped(proposal.numbers).builds() {
+      kettle = build.kettle else panic("no build is blocked")
+      expect seen.contains("Build {build.number}: {cost_text(kettle.total_cost())}")
+      expect seen.contains(kettle.describe())
+      for market in build.markets {
+        expect seen.contains("{market.name}, from build {market.name.trim_prefix("M")} ")
+      }
+    }
+  }
+}
+
+test "every approved build can be read, however many there are" {
+  var plan = fixtures.graded_markets(each(30, 32))  // without rows, and with
+  for number in 1..=30 { plan.approve(number) }
+  seen = pages(plan, 0)
+  for number in 1..=30 {
+    expect seen.contains("Left alone, as approved: build {number} (M{number}).")
+  }
+}
