@@ -1,10 +1,11 @@
-// The state of the interface. Every change to the plan goes through `change`, `merge` or `undo`.
+// The state of the interface. Every change to the plan goes through `change`, `merge`,
+// `take_proposal` or `undo`.
 import ./amounts { InvalidAmount }
 import ./export { LastExport }
 import ./field { Field }
 import ./mergers { Merger }
 import ./plan { Plan, Refusal, known_cost }
-import ./proposals { Answer }
+import ./proposals { Answer, Proposal }
 import ./storage { OwnVersions }
 
 pub table Screen | key: Char | title: Str {
@@ -76,6 +77,10 @@ pub fn App.merge(edit self, merger: Merger) {
   var changed = copy @plan
   mergers.make(edit changed, merger)
   @commit(changed)
+}
+
+pub fn App.take_proposal(edit self, proposal: Proposal) {
+  @commit(@plan.regrouped(proposal.numbers))
 }
 
 fn App.commit(edit self, take changed: Plan) {

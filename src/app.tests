@@ -31,7 +31,7 @@ type Edit =
   | split_off(Pick)
   | withdraw(Pick)
 
-type Step = approve(Pick) | make(Edit) | merge(Pick) | undo
+type Step = approve(Pick) | make(Edit) | merge(Pick) | take_proposal(Pick) | undo
 
 fn price_from(pick: Pick?) -> Price? { Price.of(Yuan.units((try pick) * 800)) }
 
@@ -151,6 +151,16 @@ fn take_step(edit app: App, edit model: Model, edit history: List<Model>, step: 
       for edit market in model.markets {
         if merger.builds.has(market.build) { market.build = merger.builds.sorted()[0] }
       }
+    }
+    :take_proposal(row) => {
+      rows = proposals.find(app.plan).rows
+      expect rows.map(found => (Int(found.build_count), found.total)) == model.best_rows()
+      proposal = rows.get(row) else return
+      app.take_proposal(proposal)
+      model.regroup(proposal.numbers)
+      expect model.total() == before.total() - proposal.saving
+      expect before.numbers()
+        .all(number => model.is_approved(number) or not before.is_approved(number))
     }
     :undo => {
       app.undo()

@@ -275,7 +275,7 @@ test "an export is out of date while its approval is withdrawn" with scenarios {
     first = open_sample()
     expect not warns_after(first, "y") and not warns_after(first, "x")
     exported = read_file(export_file)
-    for keys in ["w", "2", "3", "4"] { expect warns_after(first, keys) }
+    for keys in ["w", "2", "3", "4", "5"] { expect warns_after(first, keys) }
     expect read_file(export_file) == exported
     expect not warns_after(first, "1u") and warns_after(first, "w")
 
@@ -384,7 +384,7 @@ test "a change that can't be saved puts the export out of date too" with scenari
     program = open_sample()
     expect not warns_after(program, "x")
     main_host().edit_disk(disk => disk.free_bytes = 0)
-    for keys in ["y", "2", "3", "4", "1m"] {
+    for keys in ["y", "2", "3", "4", "5", "1m"] {
       expect warns_after(program, keys) and screen(program).contains("NOT SAVED")
     }
   })
@@ -586,5 +586,39 @@ test "a search that panics is reported, and the program carries on" with scenari
     press(program, "1{down}{down}m\r5", "The search broke down")
     press(program, "u", "saves ¥77,190.00")
     expect quit(program) == 0
+  })
+}
+
+test "taking a row puts the export out of date, and one u brings everything back" with scenarios {
+  scenarios.run(main, autostart: false, () => {
+    program = open_sample()
+    press(program, "5x", "Cheapest possible")
+    expect warns_after(program, "\r") and screen(program).contains("No regrouping was found")
+    expect screen(program).contains("─ 7 builds: ¥17,101,300.00")
+    expect not warns_after(program, "u") and screen(program).count("saves") == 2
+    expect read_file("kettle/plan.json") == storage.to_json(Plan.sample())
+  })
+}
+
+test "a row that splits builds gives out new numbers, which last past a restart" with scenarios {
+  scenarios.run(main, autostart: false, () => {
+    program = open_sample()
+    press(program, "{down}{down}m\r{down.repeat(6)}m{down.repeat(5)}\r", "7 builds: ¥17,408,990.00")
+    press(program, "5", "7 builds: ¥17,101,300.00")
+    expect screen(program).contains("6 builds: ¥17,113,050.00")
+    expect screen(program).contains("5 builds: ¥17,345,050.00")
+      and screen(program).count("saves") == 3
+    press(program, "\r", "Regrouped, which saves ¥307,690.00.")
+    press(restart(program), "", "Germany, in build 10")
+    saved = json.decode<Plan>(read_file("kettle/plan.json") else panic("it was just opened"))
+    expect saved.markets.map(market => market.build) == [10, 10, 11, 11, 4, 4, 6, 12, 13, 9]
+  })
+}
+
+test "an Enter that's typed ahead takes no row" with scenarios {
+  scenarios.run(main, autostart: false, () => {
+    program = open_sample()
+    press(program, each("5\r", "5x\r", "y5u\r"), "Cheapest possible")
+    expect read_file("kettle/plan.json") == storage.to_json(Plan.sample())
   })
 }

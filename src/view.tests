@@ -31,6 +31,7 @@ test "whatever is pressed, the plan stays sound, and undo brings back the first 
   for choice in choices {
     events = session.active_events()
     session.send_event(events[choice % events.size])
+    if app.screen is :best_plan and app.search is :pending { typist.finish_search(edit app) }
     _ = session.render((edit provider) => with ui.View = edit provider { show(edit app) })
     expect app.plan.find_damage() is none
   }

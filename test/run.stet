@@ -81,6 +81,57 @@ fn whole_world(accepted: Size) -> Text {
     """
 }
 
+// Markets that can all share, with graded volumes and a language each.
+fn graded_world(count: Size, accepted: Size) -> Text {
+  ticks = List.filled_by(accepted, index => "\"p{index}\"").join(",")
+  parts = List.filled_by(accepted, index => "\{\"name\":\"p{index}\",\"price\":5}").join(",")
+  languages = List.filled_by(count, index => "\{\"name\":\"L{index}\",\"price\":0.2}").join(",")
+  markets = List
+    .filled_by(count, index => """
+      \{"name":"M{index + 1}","build":{index + 1},"volume":{(index + 1) * 5000},"requirements":
+      \{"plug":[{ticks}],"heater":[{ticks}],"label":[{ticks}],"language":["L{index}"]}}
+      """)
+    .join(",")
+  """
+    \{"next_build":{count + 1},"markets":[{markets}],"catalog":\{"setup_cost":60000,"parts":
+    \{"plug":[{parts}],"heater":[{parts}],"label":[{parts}],"language":[{languages}]}}}
+    """
+}
+
+fn must_take_under<E>(limit: Duration, work: fn() fails E) {
+  started = Clock.monotonic()
+  work()
+  taken = Clock.monotonic() - started
+  if taken > limit { panic("it took {taken}, and the limit is {limit}") }
+}
+
+// A simulated search takes no time, so only a real one can show that it holds nothing up.
+fn interrupt_search(closes_window: Bool) {
+  before = io.read_text("kettle/plan.json")
+  child = start()
+  terminal = Exec.stream(child, :input) else panic("it has no terminal")
+  var screen = tui.Pane.new(80, 24, 0)
+  wait_for(terminal, edit screen, "1 Markets")
+  for (key, expected) in [("5", "Searching"), ("1", "Volume"), ("5", "Searching")] {
+    terminal.add(key.bytes)
+    must_take_under(1s, () => wait_for(terminal, edit screen, expected))
+    _ = tasks.sleep(100ms)
+  }
+
+  asked = Clock.monotonic()
+  if closes_window {
+    Net.close(terminal)
+  } else {
+    terminal.add("\rq".bytes)
+    while tasks.limit_waits(10s, () => terminal.next()) is not none {}
+  }
+
+  ending = exec.wait_for_end(child)
+  if Clock.monotonic() - asked > 1s { panic("the search held up the end") }
+  if not closes_window and ending is not :exited(0) { panic("it didn't end cleanly") }
+  if io.read_text("kettle/plan.json") != before { panic("the plan changed") }
+}
+
 fn main() {
   run_session([
     ("s", "9 builds"),
@@ -100,6 +151,8 @@ fn main() {
     ("x", "Exported"),
     ("3", "can share"),
     ("1m\r", "249 builds"),
+    ("5", "1 build: ¥192,500.00"),
+    ("1", "Volume"),
     ("4\r", "1 build: ¥192,500.00"),
     ("1y", "Build 2: approved"),
     ("n", "No common plug"),
@@ -109,4 +162,16 @@ fn main() {
   // This time the window closes during a search for mergers that takes many seconds.
   io.save("kettle/plan.json", whole_world(accepted: 10))
   close_window_on_unsaved_work("4")
+
+  io.save("kettle/plan.json", graded_world(60, accepted: 5))
+  must_take_under(10s, () => run_session([("5", "Best found"), ("\r", "Regrouped")]))
+
+  // The search of 500 markets takes many seconds, even on a fast machine.
+  for count in [250, 500] {
+    io.save("kettle/plan.json", graded_world(count, accepted: 1))
+    for closes_window in [false, true] { interrupt_search(closes_window) }
+  }
+
+  io.save("kettle/plan.json", whole_world(accepted: 50))
+  close_window_on_unsaved_work("5")
 }

@@ -8,6 +8,7 @@ import /src/plan { Build, Plan, Status }
 import /src/proposals { Answer, Proposal }
 import /src/search/exact
 import ./detail_panel
+import ./key_help
 import ./styles
 import ./wording
 
@@ -61,9 +62,14 @@ fn show_rows(edit app: App, proposals: [Proposal], fixed: [Build], columns: Size
     })
   })
 
+  chosen = proposals[app.proposal_row]
   title = "New and changed builds in row {app.proposal_row + 1}"
-  paragraphs = changes(app.plan, proposals[app.proposal_row]) + left_alone(fixed)
+  paragraphs = changes(app.plan, chosen) + left_alone(fixed)
   detail_panel.scrolling(title, paragraphs, columns, rows - min(proposals.size, usual_list_rows))
+  if key_help.is_pressed(:enter, help: "take this row") {
+    app.take_proposal(chosen)
+    app.notice = "Regrouped, which saves {cost_text(chosen.saving)}."
+  }
 }
 
 fn changes(plan: Plan, proposal: Proposal) -> List<Run> {

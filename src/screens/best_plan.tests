@@ -94,3 +94,38 @@ test "every approved build can be read, however many there are" {
     expect seen.contains("Left alone, as approved: build {number} (M{number}).")
   }
 }
+
+test "Enter does nothing during a search, and old rows are never shown or taken" {
+  expect on_sample("5\r{wait}").app.plan == Plan.sample()
+  keys = "5{wait}" + each("\r", "\ru", "\r{wait}u", "1y5", "4\r5", "2\r0\r5")
+  after = on_sample(keys)
+  expect after.screen.contains("Searching") and rows_of(after.screen).is_empty()
+  expect on_sample(keys + "\r").app.plan == after.app.plan
+}
+
+test "an answer for an earlier plan is ignored" {
+  var app = on_sample("y5").app
+  app.record_search(:found(Frozen.of(proposals.find(Plan.sample()))))
+  expect app.search is :pending
+}
+
+test "an approved build stays alone and approved" {
+  approve_france = "{down}{down}y5{wait}"
+  screen = on_sample(approve_france).screen
+  expect screen.contains("Left alone, as approved: build 2.")
+  expect rows_of(screen) == [
+    "8 builds: ¥17,119,300.00 + 1 unknown saves ¥59,190.00",
+    "7 builds: ¥17,131,050.00 + 1 unknown saves ¥47,440.00",
+  ]
+
+  taken = on_sample("{approve_france}{down}\r1")
+  expect names_of(taken.app.plan.markets_in([1])) == "Germany, Austria, Belgium"
+  expect names_of(taken.app.plan.markets_in([2])) == "France"
+  expect taken.screen.contains("Build 1: not approved, ¥3,504,750.00")
+  expect taken.screen.contains("Build 2: approved")
+
+  and_ireland = "{approve_france}{down}\ru1{down.repeat(3)}y5{wait}"
+  both = on_sample(and_ireland)
+  expect both.screen.contains("approved: builds 2, 5.") and rows_of(both.screen).is_empty()
+  expect on_sample("{and_ireland}\r").app.plan == both.app.plan
+}
