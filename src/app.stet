@@ -5,7 +5,7 @@ import ./export { LastExport }
 import ./field { Field }
 import ./mergers { Merger }
 import ./plan { Plan, Refusal, known_cost }
-import ./proposals { Answer, Proposal }
+import ./proposals { Answer }
 import ./storage { OwnVersions }
 
 pub table Screen | key: Char | title: Str {
@@ -52,6 +52,7 @@ pub type App {
     every merger in found.value { mergers.is_true_of(merger, @plan) }
   }
 
+  claim if @search is :found(answer) { answer.plan == @plan }
   claim @is_export_stale == @last_export.is_stale(@plan)
 
   // A change waits to be saved until `mark_saved` is called.
@@ -79,8 +80,12 @@ pub fn App.merge(edit self, merger: Merger) {
   @commit(changed)
 }
 
-pub fn App.take_proposal(edit self, proposal: Proposal) {
-  @commit(@plan.regrouped(proposal.numbers))
+pub fn App.take_proposal(edit self, row: Size) {
+  claim old @search is :found(answer) and @plan == answer.plan.regrouped(answer.rows[row].numbers)
+  claim @plan.approvals == (old @plan).approvals
+
+  :found(answer) = @search else panic("there are no rows until the search has ended")
+  @commit(answer.plan.regrouped(answer.rows[row].numbers))
 }
 
 fn App.commit(edit self, take changed: Plan) {

@@ -153,10 +153,12 @@ fn take_step(edit app: App, edit model: Model, edit history: List<Model>, step: 
       }
     }
     :take_proposal(row) => {
-      rows = proposals.find(app.plan).rows
+      typist.finish_search(edit app)
+      :found(answer) = copy app.search else panic("the search has ended")
+      rows = answer.rows
       expect rows.map(found => (Int(found.build_count), found.total)) == model.best_rows()
       proposal = rows.get(row) else return
-      app.take_proposal(proposal)
+      app.take_proposal(row)
       model.regroup(proposal.numbers)
       expect model.total() == before.total() - proposal.saving
       expect before.numbers()

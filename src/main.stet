@@ -14,14 +14,17 @@ import ./background { Searcher }
 import ./export
 import ./mergers
 import ./plan { Plan }
+import ./proposals
 import ./screens/markets
 import ./screens/styles
 import ./storage
 import ./view
 
-// Nothing else in the program approves a build, merges builds or counts the plan as saved.
+// Nothing else in the program approves a build, merges or regroups builds, or counts the plan as
+// saved.
 claim never uses Plan.approve except [markets.approval_key]
 claim never uses Plan.merge except [mergers.make]
+claim never uses Plan.regrouped except [proposals.find, App.take_proposal]
 claim never uses App.mark_saved except [autosave]
 
 // Shows which markets can share a build of the kettle. The plan is kept in FOLDER.

@@ -2,7 +2,7 @@
 // works out what each would do to the plan.
 import ./amounts { Cost }
 import ./market { BuildNumber }
-import ./plan { Build, Plan, known_cost }
+import ./plan { Build, Plan, cost_if_known, known_cost }
 import ./search/families
 import ./specification { Specification }
 
@@ -25,8 +25,46 @@ pub type Answer {
   pub readonly rows: List<Proposal>,
   pub readonly is_exact: Bool,
 }
+  claim every row in @rows { is_true_of(row, @plan) }
+
+// Its figures are those of the builds afterward, each of which is either as it was or as it's
+// listed.
+pub spec fn describes(proposal: Proposal, before: [Build], after: [Build]) -> Bool {
+  proposal.build_count == after.size
+    and proposal.total == after.sum(build => cost_if_known(build.kettle))
+    and proposal.saving == before.sum(build => cost_if_known(build.kettle)) - proposal.total
+    and (every listed in proposal.changed {
+      any build in after { is_listed_as(build, listed) }
+    })
+    and every build in after {
+      before.has(build) or any listed in proposal.changed { is_listed_as(build, listed) }
+    }
+}
+
+pub spec fn is_listed_as(build: Build, listed: ChangedBuild) -> Bool {
+  build.number == listed.number and build.kettle == listed.kettle
+}
+
+// Approved and blocked builds keep their markets, kettles and statuses, and no other build is
+// blocked.
+pub spec fn does_no_harm(before: [Build], after: [Build]) -> Bool {
+  (every build in before {
+    if build.status is :approved or build.kettle is none { after.has(build) }
+  })
+    and every build in after {
+      if build.kettle is none { before.has(build) }
+    }
+}
+
+pub spec fn is_true_of(proposal: Proposal, plan: Plan) -> Bool {
+  proposal.numbers.size == plan.markets.size
+    and describes(proposal, plan.builds(), plan.regrouped(proposal.numbers).builds())
+    and does_no_harm(plan.builds(), plan.regrouped(proposal.numbers).builds())
+}
 
 pub fn find(plan: Plan) -> Answer {
+  claim result.plan == plan
+
   found = families.search(plan)
   rows = found.groupings.filter_map(grouping => appraise(plan, plan.numbers_for(grouping.groups)))
   Answer { plan, rows, is_exact: found.is_exact }
@@ -34,13 +72,23 @@ pub fn find(plan: Plan) -> Answer {
 
 // Returns none unless it lowers the total.
 fn appraise(plan: Plan, numbers: [BuildNumber]) -> Proposal? {
+  claim if result is some(proposal) { is_true_of(proposal, plan) }
+
   (before, after) = (plan.builds(), plan.regrouped(numbers).builds())
   if before.any(build => not build.is_free() and not after.has(build)) {
     panic("the search leaves approved and blocked builds alone")
   }
 
   var changed = List<ChangedBuild>()
-  for build in after {
+  for done, build in after {
+    invariant every listed in changed {
+      any other in after { is_listed_as(other, listed) }
+    }
+
+    invariant every earlier in after[..done] {
+      before.has(earlier) or any listed in changed { is_listed_as(earlier, listed) }
+    }
+
     if before.has(build) { continue }
     kettle = build.kettle else panic("the search makes no blocked build")
     changed.push(ChangedBuild { number: build.number, kettle })

@@ -67,7 +67,7 @@ fn show_rows(edit app: App, proposals: [Proposal], fixed: [Build], columns: Size
   paragraphs = changes(app.plan, chosen) + left_alone(fixed)
   detail_panel.scrolling(title, paragraphs, columns, rows - min(proposals.size, usual_list_rows))
   if key_help.is_pressed(:enter, help: "take this row") {
-    app.take_proposal(chosen)
+    app.take_proposal(app.proposal_row)
     app.notice = "Regrouped, which saves {cost_text(chosen.saving)}."
   }
 }
