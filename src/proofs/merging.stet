@@ -85,8 +85,10 @@ proof fn alike_cost_the_same(
   require is_kettle_for(one, catalog, first), is_kettle_for(other, catalog, second)
   claim exact_cost(one) == exact_cost(other)
 
-  // Each part is no dearer than the other kettle's.
+  // Each plug is no dearer than the other kettle's.
   prove one.plug.price == other.plug.price
+
+  // The same goes for the heaters and the labels.
   prove one.heater.price == other.heater.price and one.label.price == other.label.price
 
   // The manuals have the same languages, each once.
@@ -109,6 +111,8 @@ proof fn total_by_number(plan: Plan, builds: [Build], numbers: [BuildNumber]) {
 
   own = builds.map(build => build.number)
   prove every market in plan.markets { own.has(market.build) }
+
+  // A number that costs anything is in use, so both lists have it.
   prove every number: BuildNumber {
     cost_of(plan, number) == 0 or (own.has(number) and numbers.has(number))
   }
