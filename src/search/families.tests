@@ -35,9 +35,7 @@ fn expect_no_better_step(plan: Plan, groups: [Group]) {
   }
 }
 
-test "no one move or merger improves on the first grouping, and only small families are exact" (
-  seed: u32,
-) {
+fn expect_sound_groupings(seed: u32) {
   plan = fixtures.random_plan(seed, 14 + seed % 12)
   found = search(plan)
   model = Model.of(plan.catalog, plan.markets)
@@ -52,8 +50,14 @@ test "no one move or merger improves on the first grouping, and only small famil
   }
 }
 
-test "the first grouping costs no more than taking the top merger until none is left" (seed: u32) {
-  var plan = fixtures.random_plan(seed, 18)
+test "no one move or merger improves on the first grouping, and only small families are exact" (
+  seed: u32,
+) {
+  expect_sound_groupings(seed)
+}
+
+fn expect_no_dearer_than_top_mergers(seed: u32, markets: Size) {
+  var plan = fixtures.random_plan(seed, markets)
   free = plan.free_markets()
   for index in reverse 0..plan.markets.size {
     if not free.has(index) { plan.remove_market(index) }
@@ -66,6 +70,25 @@ test "the first grouping costs no more than taking the top merger until none is 
   }
 
   expect first.cost <= known_cost(plan.builds())
+}
+
+test "the first grouping costs no more than taking the top merger until none is left" (seed: u32) {
+  expect_no_dearer_than_top_mergers(seed, 18)
+}
+
+// Generated seeds seldom reach this case.
+test "a grouping that turns out cheapest on the way down is improved in its turn" {
+  expect_sound_groupings(430)
+}
+
+// The other starts nearly always do as well, so the answer alone wouldn't show that this one is
+// lost.
+test "with 60 markets, one start is where the top mergers lead" {
+  set_time_limit(120s)
+  plan = fixtures.graded_markets(60)
+  everyone = plan.free_markets()
+  found = starts(plan, everyone, Pricer.new(plan.catalog, plan.markets), everyone)
+  expect found.any(groups => cost_of(plan, groups) == 142_223_000 * 10_000)
 }
 
 test "a family is exact up to 14 free markets, and an approved market doesn't count" {
