@@ -35,7 +35,7 @@ There are none.
 - The screen says "Best found" whenever a family has more than 14 free markets. README.md says what's still promised then.
 - In a proposal, a build made of whole old builds takes the lowest of their numbers. The rest get new numbers, in the order in which their earliest markets were added.
 - Taking a proposal is one change, and records no approval. If it puts a build back just as it was once approved, under the same number, that approval counts again, as after any other change.
-- The search for the best plan runs only while its screen is open. Meanwhile the screen says "Searching", Enter does nothing, and other keys and signals act within a second. Leaving the screen drops an unfinished search. Its rows are kept until the next change or undo. If it breaks down, the screen says so, and the program carries on.
+- The search for the best plan runs only while its screen is open. Meanwhile the screen says "Searching", Enter does nothing, and other keys and signals act within a second, though `4` still waits for the Mergers screen's own search. Leaving the screen drops an unfinished search. Its rows are kept until the next change or undo. If it breaks down, the screen says so, and the program carries on.
 - A merger's panel names all of its markets. The key help never breaks a line between a key and its meaning.
 - An export has every build, stamped APPROVED, DRAFT or BLOCKED, and the time in UTC. It replaces the last export, and doesn't follow later changes: only `x` writes it.
 - Every screen shows EXPORT OUT OF DATE exactly while specifications.html differs from what `x` would write now, apart from its time. With no export there's no warning, and one that can't be read is out of date. `x` can't replace one that it may not read. Outside changes to it are noticed at the next start or `x`. The warning never hides NOT SAVED.
@@ -43,7 +43,7 @@ There are none.
 - A name is stored as typed, less the spaces at its ends. It can't have control characters, which include U+200E and U+200F.
 - A saved plan's names need only differ by more than case, so one with names that look alike opens, and can be edited and saved. Renaming one of those needs a name that's distinct.
 - A part can't be deleted while a market has it ticked.
-- The panel that explains the selection grows to half of the screen. On Markets and Sharing, what still doesn't fit ends in …, and the export has it all for each build. On Mergers it scrolls. The panel on Best plan takes all the room that the rows leave, and scrolls too.
+- The panel that explains the selection grows to half of the screen. On Markets and Sharing, what still doesn't fit ends in …, and the export has it all for each build. On Mergers it scrolls. The panel on Best plan grows until five rows are left above it, and scrolls too.
 - Undo goes back as far as the start of the run. It may take back a build number that's been exported, and the export is then out of date.
 - Only one copy of the program can have a folder open. It refuses a damaged plan.json, including one with a build or an approval whose number hasn't been given out yet. Edit that by hand only while the program is closed.
 - A save fails if plan.json has been changed from outside: by hand, from a backup, or by a second copy that got in because the folder or its .lock was replaced. The two plans aren't combined. A plan.json that has been deleted is written again.
