@@ -1,7 +1,7 @@
 # Notes
 
 ## Open questions
-There are none.
+- Should `d` also delete a language that markets require? For now it's refused, by rule 2. A tick on a plug, a heater or a label offers a choice, but one on a language is a demand, and nothing else meets it. Without it, a build would get a cheaper manual that lacks the language, and could be approved.
 
 ## Rules that must always hold
 1. A build uses only parts that every one of its markets accepts, and the cheapest of those.
@@ -16,6 +16,9 @@ There are none.
 10. Taking a proposal gives exactly the builds shown, and lowers the total by exactly the saving shown, which is above zero.
 11. Taking a proposal changes only which builds the free markets are in. Every approved build stays approved and unchanged, and no market is lost or becomes blocked.
 12. The Best plan screen says "Cheapest possible" only when that's true.
+13. Deleting a part is one change, and one `u` restores the plan exactly.
+14. When a part is deleted, a build keeps its specification and its approval if none of its markets had the part ticked.
+15. The plan that's saved after a deletion opens again, just as it was left.
 
 ## Other rules
 - A kettle has one plug, one heater and one label. A label that bears two marks is entered as a part of its own, such as "CE+UKCA".
@@ -32,7 +35,7 @@ There are none.
 - The Mergers screen may miss the best group of three or more. With 200 builds that can all share, its search takes some seconds after each change, or minutes if each accepts dozens of parts.
 - A market is free unless its build is approved now, or is blocked. No market joins or leaves such a build in a proposal, and the Best plan screen names it with the reason.
 - That screen's first row is the cheapest proposal, and a tie goes to fewer builds. Then comes the cheapest for each smaller number of builds. A row appears only if its exact total is lower than today's, so a number of builds can be skipped. The same plan always gives the same rows.
-- The screen says "Best found" whenever a family has more than 14 free markets. README.md says what's still promised then.
+- The screen says "Best found" whenever a family has more than 14 free markets. README.md says what's still promised of the first row then. Nothing more is promised of the lower rows.
 - In a proposal, a build made of whole old builds takes the lowest of their numbers. The rest get new numbers, in the order in which their earliest markets were added.
 - Taking a proposal is one change, and records no approval. If it puts a build back just as it was once approved, under the same number, that approval counts again, as after any other change.
 - The search for the best plan runs only while its screen is open. Meanwhile the screen says "Searching", Enter does nothing, and other keys and signals act within a second, though `4` still waits for the Mergers screen's own search. Leaving the screen drops an unfinished search. Its rows are kept until the next change or undo. If it breaks down, the screen says so, and the program carries on.
@@ -42,7 +45,9 @@ There are none.
 - When a market or a part is added or renamed, its name has to differ from the other markets', or those of the other parts of its kind. Case doesn't count. Full-width letters, digits, punctuation and spaces (U+FF01 to U+FF60, and U+3000) count as the ordinary ones. U+00AD, U+200B to U+200F, U+2060 and U+FEFF are ignored, and a name that's then blank is refused.
 - A name is stored as typed, less the spaces at its ends. It can't have control characters, which include U+200E and U+200F.
 - A saved plan's names need only differ by more than case, so one with names that look alike opens, and can be edited and saved. Renaming one of those needs a name that's distinct.
-- A part can't be deleted while a market has it ticked.
+- Deleting a plug, a heater or a label unticks it in every market. The message names it, says how many markets had it ticked if any did, and says that `u` undoes it. It names no markets, so it fits at 80 by 24 however many there are.
+- A market that accepted only the deleted part is left with a blank, as if it had been unticked by hand, so its build is blocked. The message says how many markets that happened to.
+- A language can't be deleted while a market requires it. The message says so, with the number of those markets, and nothing changes.
 - The panel that explains the selection grows to half of the screen. On Markets and Sharing, what still doesn't fit ends in …, and the export has it all for each build. On Mergers it scrolls. The panel on Best plan grows until five rows are left above it, and scrolls too.
 - Undo goes back as far as the start of the run. It may take back a build number that's been exported, and the export is then out of date.
 - Only one copy of the program can have a folder open. It refuses a damaged plan.json, including one with a build or an approval whose number hasn't been given out yet. Edit that by hand only while the program is closed.
