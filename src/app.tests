@@ -102,11 +102,7 @@ fn edit_model(edit model: Model, change: Edit) -> Bool {
         if other.id == id { other.name = names[name] }
       }
     }
-    :remove_part(kind, part) => {
-      id = model.parts_of(kind)[part].id
-      if model.markets.any(market => market.ticks.has(id)) { return false }
-      model.parts.retain(other => other.id != id)
-    }
+    :remove_part(kind, part) => return model.remove_part(model.parts_of(kind)[part])
     :set_price(kind, part, price) => {
       id = model.parts_of(kind)[part].id
       for edit other in model.parts {

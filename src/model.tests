@@ -76,6 +76,21 @@ pub fn Model.toggle(edit self, index: Size, part: ModelPart) {
   if market.ticks.any(id => of_kind.has(id)) { _ = market.answered.add(part.kind) }
 }
 
+// Returns false if it has to be refused.
+pub fn Model.remove_part(edit self, part: ModelPart) -> Bool {
+  if part.kind is :language and @markets.any(market => market.ticks.has(part.id)) { return false }
+
+  @parts.retain(other => other.id != part.id)
+  remaining = @parts_of(part.kind).map(other => other.id)
+  for edit market in @markets {
+    if not market.ticks.has(part.id) { continue }
+    market.ticks.retain(id => id != part.id)
+    if not market.ticks.any(id => remaining.has(id)) { _ = market.answered.swap_remove(part.kind) }
+  }
+
+  true
+}
+
 pub fn Model.clear(edit self, index: Size, kind: Kind, is_answer: Bool) {
   of_kind = @parts_of(kind).map(part => part.id)
   edit market = @markets[index]

@@ -42,14 +42,16 @@ pub Plan is Json { is_saved = true }
 pub type Refusal =
   | invalid_name
   | name_taken(Text)
-  | part_in_use(market: Text)
+  | required_language(name: Text, markets: Size)
   | blocked(BuildNumber)
 
 pub fn Refusal.message(self) -> Text {
   match self {
     :invalid_name => "A name can't be blank, or have control characters."
     :name_taken(name) => "The name {name} is already used."
-    :part_in_use(market) => "{market} has it ticked, so it can't be removed."
+    :required_language(name, markets) => {
+      "Can't delete {name}: it's a required language in {markets.with_noun("market", "markets")}."
+    }
     :blocked(build) => "Build {build} can't be approved while it has a blank or a conflict."
   }
 }
@@ -196,14 +198,21 @@ pub fn Plan.rename_part(edit self, kind: Kind, index: Size, typed: Str) {
   }
 }
 
-// A part that's ticked has to stay, or a market's required language could quietly disappear.
-pub fn Plan.remove_part(edit self, kind: Kind, index: Size) {
-  edit parts = @catalog.parts.at(kind)
-  if @markets.first_where(market => market.lists(kind, parts[index].name)) is some(user) {
-    fail Refusal.part_in_use(user.name)
-  }
+pub fn Plan.tick_count(self, kind: Kind, part: Str) -> Size {
+  @markets.count(market => market.lists(kind, part))
+}
 
-  parts.remove(index)
+// The part's ticks go with it. But a language that's ticked has to stay, or a build could be
+// approved with a manual that lacks it.
+pub fn Plan.remove_part(edit self, kind: Kind, index: Size) {
+  name = @catalog.parts.at(kind)[index].name
+  ticks = @tick_count(kind, name)
+  if kind is :language and ticks > 0 { fail Refusal.required_language(name, ticks) }
+
+  @catalog.parts.at(kind).remove(index)
+  for edit market in @markets {
+    if market.lists(kind, name) { market.toggle(kind, name) }
+  }
 }
 
 pub fn Plan.set_price(edit self, kind: Kind, index: Size, price: Price?) {

@@ -102,12 +102,30 @@ test "a renamed part keeps its ticks" {
   expect plan.catalog.price_of(:language, "Deutsch") == 0.18
 }
 
-test "a part can be removed only once no market has it ticked" {
+test "a language can be removed only once no market requires it" {
   var plan = Plan.sample()
-  expect plan.remove_part(:language, 3) fails Refusal.part_in_use("Belgium")
+  expect plan.remove_part(:language, 3) fails Refusal.required_language("nl", 1)
+  expect plan == Plan.sample()
   plan.toggle(3, :language, 3)
   plan.remove_part(:language, 3)
   expect plan.catalog.parts.language.map(part => part.name) == ["en", "de", "fr", "es"]
+}
+
+test "removing a market's only part leaves a blank, and an answer of none stays an answer" {
+  var plan = with_first_build_approved()
+  plan.set_none(france, :plug)
+  plan.remove_part(:plug, 0)
+  expect plan.markets[germany].requirements.plug is none and plan.build(1).status == :incomplete
+  expect plan.approve(1) fails Refusal.blocked(1)
+  expect plan.markets[france].requirements.plug == [] and plan.build(2).status == :conflict
+}
+
+test "removing a part leaves the ticks of another kind's part that has the same name" {
+  var plan = Plan.sample()
+  plan.add_part(:label, each("E/F", "de"))
+  plan.toggle(germany, :label, 5)
+  plan.remove_part(:label, 5)
+  expect plan == Plan.sample()
 }
 
 test "a build goes with its last market, and its number isn't used again" {

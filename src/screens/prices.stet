@@ -4,6 +4,7 @@ import extra/term_ui as ui
 import /src/amounts { Price, price_text }
 import /src/app { App }
 import /src/catalog { Catalog, Kind }
+import /src/plan { Plan }
 import ./key_help
 import ./styles
 
@@ -62,10 +63,34 @@ fn add_key(edit app: App, kind: Kind) {
 }
 
 fn delete(edit app: App, kind: Kind, index: Size) {
-  app.notice = "Deleted {app.plan.catalog.parts.at(kind)[index].name}. Press u to undo."
+  name = app.plan.catalog.parts.at(kind)[index].name
+  (ticks, blanks_before) = (app.plan.tick_count(kind, name), blank_count(app.plan, kind))
   app.change((edit plan) => plan.remove_part(kind, index)) catch refusal {
     app.notice = refusal.message()
+    return
   }
+
+  app.notice = deletion_notice(kind, name, ticks, blank_count(app.plan, kind) - blanks_before)
+}
+
+fn blank_count(plan: Plan, kind: Kind) -> Size {
+  plan.markets.count(market => market.is_blank(kind))
+}
+
+// Markets are counted and not named, so that any number of them fits on the screen.
+fn deletion_notice(kind: Kind, name: Str, ticks: Size, new_blanks: Size) -> Text {
+  var notice = "Deleted {name}"
+  if ticks > 0 {
+    notice.add(", which {ticks.with_noun("market", "markets")} had ticked")
+  }
+
+  notice.add(". Press u to undo.")
+  if new_blanks > 0 {
+    markets = new_blanks.with_noun("market", "markets")
+    notice.add("\nThe {kind.name} for {markets} is now unknown, which blocks approval.")
+  }
+
+  notice
 }
 
 fn draw(catalog: Catalog, row: Row, width: Size) {

@@ -15,10 +15,33 @@ test "a refused price stays to be corrected, and Esc drops it" {
   expect on_sample("2\r0{escape}").app.plan == Plan.sample()
 }
 
-test "a part can be renamed, but not deleted while it's ticked" {
+test "a part can be renamed, and then deleted with its ticks" {
+  expect on_sample("2{down}{down}r{clear}Schuko\r").screen.contains("Schuko")
   after = on_sample("2{down}{down}r{clear}Schuko\rd")
-  expect after.screen.contains("Schuko") and after.screen.contains("Germany has it ticked")
-  expect type_into(Plan.new(), "2{down}aG\r\r{down}d").app.plan == Plan.new()
+  expect after.screen.contains("Deleted Schuko, which 4 markets had ticked. Press u to undo.")
+  expect after.screen.contains("The plug for 4 markets is now unknown, which blocks approval.")
+  expect after.screen.count("Schuko") == 1 and after.screen.contains("+ 4 unknown")
+}
+
+test "a part that no market has ticked is just deleted" {
+  after = type_into(Plan.new(), "2{down.repeat(each(1..5))}aG\r\r{down}d")
+  expect after.app.plan == Plan.new() and after.app.notice == "Deleted G. Press u to undo."
+}
+
+test "the message counts only the blanks that the deletion made" {
+  expect on_sample("2{down.repeat(14)}d").app.notice
+    == "Deleted UL, which 1 market had ticked. Press u to undo."
+  expect on_sample("2{down.repeat(12)}d").app.notice.lines() == [
+    "Deleted CE+UK, which 6 markets had ticked. Press u to undo.",
+    "The label for 1 market is now unknown, which blocks approval.",
+  ]
+}
+
+test "a required language isn't deleted, and the message says why" {
+  after = on_sample("2{down.repeat(17)}d")
+  expect after.screen.contains("Can't delete en: it's a required language in 5 markets.")
+  expect after.app.plan == Plan.sample() and not after.app.is_unsaved
+  expect on_sample("2{down.repeat(17)}du").screen.contains("nothing to undo")
 }
 
 test "Enter sets the selected part's price, and a blank makes it unknown" {
