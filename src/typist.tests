@@ -1,8 +1,10 @@
 // Runs the whole view with no terminal.
 import extra/term_ui as ui
 import ./app { App }
+import ./catalog { Catalog, Kind }
 import ./plan { Plan }
 import ./proposals
+import ./sample
 import ./screens/styles
 import ./view
 
@@ -10,6 +12,7 @@ pub const up = "\x1b[A"
 pub const down = "\x1b[B"
 pub const right = "\x1b[C"
 pub const left = "\x1b[D"
+const home = "\x1b[H"
 pub const escape = "\x1b"
 pub const clear = "\x15"
 
@@ -43,3 +46,10 @@ pub fn finish_search(edit app: App) {
 }
 
 pub fn on_sample(keys: Str) -> Outcome { type_into(Plan.sample(), keys) }
+
+// Goes to the part on the Prices screen, and presses d.
+pub fn keys_to_delete(kind: Kind, name: Str, catalog: Catalog = sample.prices) -> Text {
+  index = catalog.parts.at(kind).find_where(part => part.name == name) else panic("it isn't listed")
+  earlier_kinds = Kind.all[..Int(kind)].sum(other => 1 + catalog.parts.at(other).size)
+  "2{home}{down.repeat(earlier_kinds + index + 2)}d"  // past the setup cost and the kind's heading
+}

@@ -159,6 +159,10 @@ fn main() {
     ("2", "EXPORT OUT OF DATE"),
   ])
 
+  io.save("kettle/plan.json", whole_world(accepted: 50))
+  run_session([("2\x1b[B\x1b[Bd", "Deleted p0, which 250 markets had ticked. Press u to undo.")])
+  run_session([("1", "Plug p1, heater p0")])
+
   // This time the window closes during a search for mergers that takes many seconds.
   io.save("kettle/plan.json", whole_world(accepted: 10))
   close_window_on_unsaved_work("4")

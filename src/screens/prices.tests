@@ -1,6 +1,9 @@
-import /src/catalog { Part }
-import /src/plan { Plan }
-import /src/typist { clear, down, escape, on_sample, type_into }
+import json
+import /src/amounts { cost_text }
+import /src/catalog { Part, hardware }
+import /src/fixtures { Small }
+import /src/storage
+import /src/typist { clear, down, escape, keys_to_delete, on_sample, type_into, wait }
 
 test "a new part is asked for its name, and then its price" {
   after = type_into(Plan.new(), "2\r50,000\r{down}aG\r4.6\raI\r\r")
@@ -29,19 +32,20 @@ test "a part that no market has ticked is just deleted" {
 }
 
 test "the message counts only the blanks that the deletion made" {
-  expect on_sample("2{down.repeat(14)}d").app.notice
+  expect on_sample(keys_to_delete(:label, "UL")).app.notice
     == "Deleted UL, which 1 market had ticked. Press u to undo."
-  expect on_sample("2{down.repeat(12)}d").app.notice.lines() == [
+  expect on_sample(keys_to_delete(:label, "CE+UK")).app.notice.lines() == [
     "Deleted CE+UK, which 6 markets had ticked. Press u to undo.",
     "The label for 1 market is now unknown, which blocks approval.",
   ]
 }
 
 test "a required language isn't deleted, and the message says why" {
-  after = on_sample("2{down.repeat(17)}d")
+  keys = keys_to_delete(:language, "en")
+  after = on_sample(keys)
   expect after.screen.contains("Can't delete en: it's a required language in 5 markets.")
   expect after.app.plan == Plan.sample() and not after.app.is_unsaved
-  expect on_sample("2{down.repeat(17)}du").screen.contains("nothing to undo")
+  expect on_sample(keys + "u").screen.contains("nothing to undo")
 }
 
 test "Enter sets the selected part's price, and a blank makes it unknown" {
@@ -56,4 +60,90 @@ test "an exponent is refused as a price and as the setup cost" {
   expect refused.screen.contains("Enter yuan from 0") and refused.app.plan == Plan.sample()
   expect on_sample("{prompt}1,000\r").screen.contains("¥1,000.00")
   expect on_sample("{prompt}0.125\r").screen.count("¥0.125") == 2  // The other is a label's.
+}
+
+test "Sharing and Best plan follow a deletion" {
+  keys = "5{wait}" + keys_to_delete(:plug, "A")
+  after = on_sample(keys)
+  expect after.screen.contains("Deleted A, which 2 markets had ticked.")
+  expect after.screen.contains("9 builds: ¥17,378,490.00")
+  usa = after.app.plan.build(7).kettle else panic("it still has a plug")
+  expect usa.plug.name == "B" and cost_text(usa.total_cost()) == "¥6,280,000.00"
+  expect after.app.plan.markets[9].requirements.plug == ["B"]
+  expect on_sample("{keys}3{down.repeat(7)}{typist.right.repeat(7)}").screen.contains("Plug B,")
+
+  expect on_sample("{keys}5").screen.contains("Searching")
+  best = on_sample("{keys}5{wait}").screen
+  expect best.count("saves") == 3
+  for row in ["7 builds: ¥17,301,300.00", "6 builds: ¥17,313,050.00", "5 builds: ¥17,345,050.00"] {
+    expect best.contains(row)
+  }
+}
+
+test "a new part doesn't get the ticks of a deleted one with its name" {
+  keys = keys_to_delete(:label, "CE") + "aCE\r0.08\r"
+  added = on_sample(keys)
+  expect added.app.plan.catalog.price_of(:label, "CE") == 0.08
+  expect not added.app.plan.markets.any(market => market.lists(:label, "CE"))
+  expect added.screen.contains("9 builds: ¥17,194,825.00")
+
+  again = on_sample(keys + keys_to_delete(:label, "CE", added.app.plan.catalog)).screen
+  expect again.contains("Deleted CE. Press u") and again.contains("9 builds: ¥17,194,825.00")
+}
+
+fn markets_with_two_plugs(count: Size) -> Plan {
+  var plan = fixtures.graded_markets(count)
+  plan.rename_part(:plug, 0, "Old")
+  plan.add_part(:plug, "New")
+  plan.set_price(:plug, 1, 3.25)
+  for index in 0..count {
+    plan.set_volume(index, 1000)
+    plan.toggle(index, :plug, 1)
+    plan.set_none(index, :language)
+    plan.remove_part(:language, 0)
+  }
+
+  plan
+}
+
+test "the message for 60 markets can be read at 80 by 24, and one u brings back every tick" {
+  plan = markets_with_two_plugs(60)
+  keys = keys_to_delete(:plug, "Old", plan.catalog)
+  screen = type_into(plan, keys, (80, 24)).screen
+  expect screen.contains("Deleted Old, which 60 markets had ticked. Press u to undo.")
+  expect screen.contains("60 builds: ¥4,515,000.00")
+  undone = type_into(plan, keys + "u")
+  expect undone.app.plan == plan and undone.screen.contains("60 builds: ¥4,500,000.00")
+}
+
+test "a long name doesn't crowd out the rest of the message" {
+  var plan = Plan.sample()
+  plan.rename_part(:plug, 3, "插头".repeat(100))
+  shown = type_into(plan, keys_to_delete(:plug, "A")).screen.words().list().join(" ")
+  expect shown.count("插") == 100 and shown.contains("which 2 markets had ticked. Press u to undo.")
+}
+
+test "a deletion spares the builds without that tick, can be saved, and is undone by one u" (
+  seed: u32,
+  approved: List<Small>,
+) {
+  var before = fixtures.random_plan(seed, 8)
+  for market in approved {
+    build = before.build(before.markets[market].build)
+    if build.kettle is not none { before.approve(build.number) }
+  }
+
+  for kind in Kind.all {
+    name = "p{seed % 3}"
+    keys = keys_to_delete(kind, name, before.catalog)
+    after = type_into(before, keys).app.plan
+    if hardware.has(kind) { expect after.catalog.parts.at(kind).size == 2 }
+    for build in before.builds() {
+      if build.markets.any(market => market.lists(kind, name)) { continue }
+      expect after.build(build.number) == build
+    }
+
+    expect after.find_damage() is none and json.decode_saved<Plan>(storage.to_json(after)) == after
+    expect storage.to_json(type_into(before, keys + "u").app.plan) == storage.to_json(before)
+  }
 }
