@@ -65,6 +65,9 @@ pub fn App.new(take plan: Plan) -> App { App { own_versions: OwnVersions.new(pla
 // Makes one step that can be undone. If `apply` fails, the plan stays as it was.
 pub fn App.change<E>(edit self, apply: fn(edit Plan) fails E) {
   claim if fails { identical(self, old self) }
+  claim if @plan != old @plan {
+    identical(@earlier_plans, old @earlier_plans + [Frozen.of(old @plan)])
+  }
 
   var changed = copy @plan
   apply(edit changed)
@@ -95,6 +98,8 @@ fn App.commit(edit self, take changed: Plan) {
 }
 
 pub fn App.undo(edit self) {
+  claim if (old @earlier_plans).last() is some(latest) { identical(@plan, latest.value) }
+
   earlier = @earlier_plans.pop() else {
     @notice = "There's nothing to undo."
     return

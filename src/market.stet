@@ -56,6 +56,19 @@ pub fn Market.toggle(edit self, kind: Kind, part: Str) {
   @requirements.at(kind) = if names.is_empty() { none } else { names }
 }
 
+// It has lost its tick of this part, if it had one, and nothing else. A last tick leaves a blank.
+pub spec fn is_unticked(before: Market, after: Market, kind: Kind, part: Text) -> Bool {
+  if not before.lists(kind, part) { return after == before }
+  after == Market { ..before, requirements: after.requirements }
+    and (every other: Kind {
+      other == kind or after.requirements.at(other) == before.requirements.at(other)
+    })
+    and (every name: Text {
+      after.lists(kind, name) == (name != part and before.lists(kind, name))
+    })
+    and if after.requirements.at(kind) is some(ticked) { not ticked.is_empty() }
+}
+
 test "a requirement is blank until its first tick, and after its last" {
   var market = Market { name: "Chile", build: 1 }
   kind = each(Kind.all)

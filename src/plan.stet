@@ -3,11 +3,11 @@ import json { Json }
 import unicode
 import ./amounts { Cost, Price, Volume }
 import ./catalog { Catalog, Kind, Part }
-import ./market { BuildNumber, Market, each_once }
+import ./market { BuildNumber, Market, each_once, is_unticked }
 import ./obstacles
 import ./sample
 import ./specification {
-  Specification, can_be_built, exact_cost, has_blank, is_kettle_for, specify, suits,
+  Specification, can_be_built, exact_cost, has_blank, is_kettle_for, is_required, specify, suits,
 }
 
 // A build exists for as long as some market has its number.
@@ -202,9 +202,32 @@ pub fn Plan.tick_count(self, kind: Kind, part: Str) -> Size {
   @markets.count(market => market.lists(kind, part))
 }
 
+// The part and its ticks are gone, and nothing else has changed.
+pub spec fn is_removed(before: Plan, after: Plan, kind: Kind, index: Size) -> Bool {
+  parts = before.catalog.parts.at(kind)
+  index < parts.size
+    and identical(after, Plan { ..before, catalog: after.catalog, markets: after.markets })
+    and after.catalog.setup_cost == before.catalog.setup_cost
+    and after.catalog.parts.at(kind) == parts[..index] + parts[index + 1..]
+    and (every other: Kind {
+      other == kind or after.catalog.parts.at(other) == before.catalog.parts.at(other)
+    })
+    and after.markets.size == before.markets.size
+    and every at, market in before.markets {
+      is_unticked(market, after.markets[at], kind, parts[index].name)
+    }
+}
+
 // The part's ticks go with it. But a language that's ticked has to stay, or a build could be
 // approved with a manual that lacks it.
 pub fn Plan.remove_part(edit self, kind: Kind, index: Size) {
+  claim fails
+    == (kind is :language and is_required(old @markets, (old @catalog).parts.language[index].name))
+  claim if fails { identical(self, old self) } else { is_removed(old self, self, kind, index) }
+  claim every at, market in old @markets {
+    @markets[at].requirements.language == market.requirements.language
+  }
+
   name = @catalog.parts.at(kind)[index].name
   ticks = @tick_count(kind, name)
   if kind is :language and ticks > 0 { fail Refusal.required_language(name, ticks) }
