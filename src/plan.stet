@@ -1,4 +1,6 @@
 // Everything that staff enter, and the changes that they can make to it.
+part proofs/deleting
+
 import json { Json }
 import unicode
 import ./amounts { Cost, Price, Volume }
@@ -7,7 +9,8 @@ import ./market { BuildNumber, Market, each_once, is_unticked }
 import ./obstacles
 import ./sample
 import ./specification {
-  Specification, can_be_built, exact_cost, has_blank, is_kettle_for, is_required, specify, suits,
+  Choice, Specification, all_accept, can_be_built, cheapest_common, exact_cost, has_blank,
+  is_in_name_order, is_kettle_for, is_required, specify, suits,
 }
 
 // A build exists for as long as some market has its number.
@@ -208,7 +211,7 @@ pub spec fn is_removed(before: Plan, after: Plan, kind: Kind, index: Size) -> Bo
   index < parts.size
     and identical(after, Plan { ..before, catalog: after.catalog, markets: after.markets })
     and after.catalog.setup_cost == before.catalog.setup_cost
-    and after.catalog.parts.at(kind) == parts[..index] + parts[index + 1..]
+    and after.catalog.parts.at(kind) == parts.without(index)
     and (every other: Kind {
       other == kind or after.catalog.parts.at(other) == before.catalog.parts.at(other)
     })

@@ -50,6 +50,12 @@ pub spec fn is_manual_for(languages: [Choice], catalog: Catalog, markets: [Marke
     }
 }
 
+pub spec fn is_in_name_order(languages: [Choice]) -> Bool {
+  every later, language in languages {
+    every earlier in 0..later { languages[earlier].name <= language.name }
+  }
+}
+
 pub spec fn has_blank(market: Market) -> Bool {
   market.volume is none
     or market.requirements.plug is none
@@ -122,6 +128,7 @@ pub fn specify(catalog: Catalog, markets: [Market]) -> Specification? {
 
   claim if any market in markets { has_blank(market) } { result is none }
   claim if result is some(kettle) { is_kettle_for(kettle, catalog, markets) }
+  claim if result is some(kettle) { is_in_name_order(kettle.languages) }
   claim if result is some(kettle) {
     cheapest_common(catalog, markets, :plug) == kettle.plug
       and cheapest_common(catalog, markets, :heater) == kettle.heater
@@ -155,7 +162,9 @@ pub fn cheapest_common(catalog: Catalog, markets: [Market], kind: Kind) -> Choic
   claim if result is some(chosen) {
     every index, part in catalog.parts.at(kind) {
       if all_accept(markets, kind, part) and part.price == chosen.price {
-        any earlier in 0..=index { catalog.parts.at(kind)[earlier].name == chosen.name }
+        any earlier in 0..=index {
+          catalog.parts.at(kind)[earlier] == Part { name: chosen.name, price: chosen.price }
+        }
       }
     }
   }
@@ -174,6 +183,7 @@ pub fn cheapest_common(catalog: Catalog, markets: [Market], kind: Kind) -> Choic
 fn manual(catalog: Catalog, markets: [Market]) -> List<Choice>? {
   claim (result is not none) == every market in markets { has_priced_languages(catalog, market) }
   claim if result is some(pages) { is_manual_for(pages, catalog, markets) }
+  claim if result is some(pages) { is_in_name_order(pages) }
 
   var languages = List<Choice>()
   for market in markets {
