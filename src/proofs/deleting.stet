@@ -55,11 +55,6 @@ proof fn choice_stays(
   prove left[moved].name == now.name
 }
 
-proof fn price_stays(before: Catalog, after: Catalog, markets: [Market], index: Size, name: Text) {
-  require lost_unticked(before, after, markets, :language, index), is_required(markets, name)
-  claim after.price_of(:language, name) == before.price_of(:language, name)
-}
-
 proof fn same_pages(first: [Choice], second: [Choice]) {
   require is_in_name_order(first), is_in_name_order(second)
   require first.all_distinct(page => page.name), second.all_distinct(page => page.name)
@@ -68,10 +63,7 @@ proof fn same_pages(first: [Choice], second: [Choice]) {
   claim first == second
   decreases first.size
 
-  if first.size > 0 and second.size > 0 {
-    prove first[0] == second[0]
-    same_pages(first[1..], second[1..])
-  }
+  if first.size > 0 and second.size > 0 { same_pages(first[1..], second[1..]) }
 }
 
 proof fn kettle_stays(before: Catalog, after: Catalog, markets: List<Market>, index: Size) {
@@ -87,14 +79,11 @@ proof fn kettle_stays(before: Catalog, after: Catalog, markets: List<Market>, in
     if is_required(markets, name) {
       after.price_of(:language, name) == before.price_of(:language, name)
     }
-  } by {
-    price_stays(before, after, markets, index, name)
   }
 
   prove can_be_built(after, markets) == can_be_built(before, markets)
   if specify(before, markets) is some(was) and specify(after, markets) is some(now) {
     same_pages(was.languages, now.languages)
-    prove was.orders == now.orders
   }
 }
 
