@@ -41,3 +41,36 @@ Limits that are already in README.md or NOTES.md, and still hold:
 - An old APPROVED export that's copied over the current one brings no warning until the next start.
 - If the folder is gone and the window is closed, the unsaved work is lost.
 - An approval that's written into plan.json by hand is exported as APPROVED.
+
+## 2027-01-08, second review, at 689ea8c
+I typed into the built program on a terminal, where the first review hadn't looked. I found two more bugs, both on rare input, and no wrong figure. The code hasn't changed, so the two bugs above are still open.
+
+Tried, with nothing wrong:
+- 360 generated plans of 10 to 65 markets, with ties, blank prices, Chinese names, and `<` and `&` in names. An independent model agreed on the parts, volumes and total of every exported sheet, the move dialog's forecasts, every merger's saving, and which pairs are suggested. It agreed on all the Best plan rows of the 255 plans that had up to 13 free markets. In the others, no move or merger improved on the first row.
+- 25 runs of 150 random keys, which saved the same plan whether they were sent at once or one by one. Keypad, function and Ctrl keys, mouse reports, and pastes into a prompt with tabs or several lines.
+- The largest price, setup cost and volume together, through approval, export and a restart.
+- Another program's plan.json, and one with a repeated key or a byte-order mark. Folders named `.`, `..` or in Chinese, one with a GBK file name in it, and one that's renamed while open.
+- Ctrl-Z with unsaved work, and then `fg` and `q`, `kill` or closing the window. Each kept unsaved-1.json.
+- With 24 ticks in each hardware requirement, Best plan took about 2 s for 60 markets, and Mergers took 14 s for 200. Leaving Best plan stops its search.
+
+### Bugs, worst first
+Each input starts from the sample, in a new folder.
+
+**1. `x` destroys the plan if specifications.html is a link to plan.json (unlikely, but everything is lost).** In the folder, run `ln -s plan.json specifications.html`. Press `x`, and then `q`.
+
+The right answer is that the plan survives, as it would if `x` said NOT EXPORTED. NOTES.md says that what staff have entered is never lost without their being told (rule 6).
+
+The program said "Exported to …", put the HTML in plan.json, and ended with exit code 0. The next start said "plan.json isn't a valid plan". A link that leads out of the folder is refused.
+
+**2. "TÜRKİYE" is accepted beside "Türkiye" (minor).** Press `a` and add "Türkiye", and then add "TÜRKİYE", which is that name in Turkish capitals (İ is U+0130).
+
+The right answer is "The name Türkiye is already used.", since README.md says that a name is refused if it differs from another only in case. "TÜRKIYE" is refused, and so is "GROSSBRITANNIEN" beside "Großbritannien".
+
+The program saved both markets, so that country could be counted twice.
+
+### For the owner to decide
+I saw each of these. They look deliberate, but could hurt a user.
+- **Should Best plan name a blank price that hides a saving?** Move Canada to build 7, make plug A's price blank, and press `5`. It says "Cheapest possible" of ¥17,333,300.00, and doesn't mention that price. With the price back at ¥2.40, the cheapest is ¥232,000.00 lower. Those rows are the ones that the Best plan ticket asked for, but nothing tells staff that a quote is worth getting. If Mexico is deleted, no build is blocked, so the total has no "unknown" either.
+- **Should a figure that's typed with no prompt open be able to regroup the plan?** On Prices, select a part and type "3.5" and Enter, as in a spreadsheet. The digits change screens, and Enter takes Best plan's first row. "25000" on Markets does the same, and "3.4" makes the top merger. Each is saved, shows its message, and can be undone.
+- **Should Mergers ignore an Enter that comes while it's searching?** With 200 builds that can all share, the old list stays up for seconds after Enter, with no sign that the key was taken. A second Enter then made a merger from the new list before that had been read, and only the second merger's message was left. Best plan ignores such an Enter.
+- **Should "Côte d'Ivoire" and "Côte d’Ivoire" be one name?** Both can be added, since the apostrophes differ. A name that shows as nothing, such as U+3164 or U+2800, is accepted too. README.md says that such likenesses count as different.
