@@ -681,3 +681,54 @@ test "a plan opens again when an approval names a part that's been deleted" with
     press(restart(program), "", "Build 1: {status}")
   })
 }
+
+// Types the keys, and pauses for long enough that the next ones don't come with them.
+fn press_slowly(program: HostProcess, keys: Str) {
+  program.type_text(keys)
+  _ = tasks.sleep(1s)
+}
+
+fn alt(key: Str) -> Text { "\x1b{key}" }
+
+const backspace = "\x7f"
+
+test "Alt keys leave a prompt open, and the plan behind it alone" with scenarios {
+  scenarios.run(main, autostart: false, () => {
+    program = open_sample()
+    press(program, "aNew Zeland", "New Zeland")
+    for key in ["b", "y", "d", backspace] {
+      press_slowly(program, alt(key))
+      expect screen(program).contains("Name of the new market") and saved_plan() == Plan.sample()
+    }
+
+    press(program, "\x05{clear}Sweden\r", "Kettles for Sweden")
+    plan = saved_plan()
+    expect plan.markets[..10] == Plan.sample().markets and plan.approvals.is_empty()
+    expect plan.markets[10..].map(market => (market.name, market.build)) == [("Sweden", 10)]
+  })
+}
+
+test "Alt-Backspace takes back a word" with scenarios {
+  scenarios.run(main, autostart: false, () => {
+    program = open_sample()
+    press(program, "aSwedn{alt(backspace)}Sweden\r", "Kettles for Sweden")
+    expect saved_plan().markets[..10] == Plan.sample().markets
+  })
+}
+
+test "Alt keys aren't commands, and Esc alone still cancels" with scenarios {
+  scenarios.run(main, autostart: false, () => {
+    program = open_sample()
+    for key in ["d", "y", "x"] { press_slowly(program, alt(key)) }
+    expect saved_plan() == Plan.sample() and read_file(export_file) is none
+
+    press_slowly(program, "m" + alt("d"))
+    expect screen(program).contains("Move Germany to")
+    press_slowly(program, "\x1b")
+    expect not screen(program).contains("Move Germany to")
+    press(program, "y", "Build 1: approved")
+
+    press(program, "2{down}{down}\r{alt(backspace)}{clear}3.5\r", "9 builds: ¥17,281,990.00")
+    expect saved_plan().catalog.price_of(:plug, "E/F") == 3.5
+  })
+}
