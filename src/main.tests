@@ -10,7 +10,7 @@ import server/scenarios {
 import ./amounts { Price, cost_text }
 import ./catalog { Kind }
 import ./plan { Plan }
-import ./typist { clear, down, keys_to_delete }
+import ./typist { Dialog, alt, backspace, clear, down, keys_to_delete }
 
 fn screen(program: HostProcess) -> Text {
   var pane = tui.Pane.new(80, 24, 0)
@@ -688,10 +688,6 @@ fn press_slowly(program: HostProcess, keys: Str) {
   _ = tasks.sleep(1s)
 }
 
-fn alt(key: Str) -> Text { "\x1b{key}" }
-
-const backspace = "\x7f"
-
 test "Alt keys leave a prompt open, and the plan behind it alone" with scenarios {
   scenarios.run(main, autostart: false, () => {
     program = open_sample()
@@ -730,5 +726,33 @@ test "Alt keys aren't commands, and Esc alone still cancels" with scenarios {
 
     press(program, "2{down}{down}\r{alt(backspace)}{clear}3.5\r", "9 builds: ¥17,281,990.00")
     expect saved_plan().catalog.price_of(:plug, "E/F") == 3.5
+  })
+}
+
+test "every Alt key leaves every dialog open, and the plan alone" with scenarios {
+  scenarios.run(main, autostart: false, () => {
+    program = open_sample()
+    dialog = each(Dialog.all)
+    press(program, dialog.keys, dialog.title)
+    saved = read_file("kettle/plan.json")
+    for key in typist.every_key() {
+      press_slowly(program, alt(key))
+      expect screen(program).contains(dialog.title) and read_file("kettle/plan.json") == saved
+    }
+  })
+}
+
+test "outside a prompt, no Alt key does anything" with scenarios {
+  scenarios.run(main, autostart: false, () => {
+    program = open_sample()
+    press_slowly(program, each("{down}", "yx", "2{down}{down}", "3{down}", "4", "5", "m{down}"))
+    before = (program.terminal_output(), read_file("kettle/plan.json"), read_file(export_file))
+    for key in typist.every_key() {
+      press_slowly(program, alt(key))
+      expect (program.terminal_output(), read_file("kettle/plan.json"), read_file(export_file))
+        == before
+    }
+
+    expect quit(program) == 0
   })
 }

@@ -15,6 +15,27 @@ pub const left = "\x1b[D"
 const home = "\x1b[H"
 pub const escape = "\x1b"
 pub const clear = "\x15"
+pub const backspace = "\x7f"
+
+pub fn alt(key: Str) -> Text { "\x1b{key}" }
+
+// Each ASCII key, Enter, Esc and the Ctrl keys among them, and some that take several bytes.
+pub fn every_key() -> List<Text> {
+  longer: List<Text> = [up, down, right, left, home, "\x1b[F", "\x1b[3~", "\x1b[6~", "\x1bOP", "瑞"]
+  List.filled_by(128, code => "{Char(u8(code))}") + longer
+}
+
+// The keys that open each dialog, from the sample's first screen.
+pub table Dialog | keys: Str          | title: Str {
+  new_market     | "a"                | "Name of the new market"
+  market_name    | "r"                | "Rename the market"
+  volume         | "v5"               | "Kettles for Germany"
+  new_part       | "pJ"               | "Name of the new plug"
+  part_name      | "2\x1b[B\x1b[Br"   | "Rename the plug"
+  price          | "2\x1b[B\x1b[B\r5" | "Yuan per kettle for plug E/F"
+  setup_cost     | "2\r5"             | "Yuan to set up one build"
+  move           | "m"                | "Move Germany to"
+}
 
 // This isn't a key. It lets the search for the best plan finish.
 pub const wait = "⏳"

@@ -6,7 +6,7 @@ import ./obstacles
 import ./plan { Plan }
 import ./sample
 import ./specification { specify }
-import ./typist { clear, down, on_sample, right, type_into }
+import ./typist { Dialog, alt, clear, down, on_sample, right, type_into }
 
 test "the total says how many builds it leaves out" {
   expect on_sample("").screen.contains("9 builds: ¥17,178,490.00 + 1 unknown")
@@ -125,4 +125,24 @@ test "a stale export shows on a small screen too, and takes no room from a faile
   warned = with_failed_save(screen, :unreadable, size)
   expect warned.contains("EXPORT OUT OF DATE")
   expect warned.lines()[1..] == with_failed_save(screen, :absent, size).lines()[1..]
+}
+
+test "while a dialog is open, nothing but Enter changes the plan" (
+  dialog: Dialog,
+  presses: [(u8, Bool); 20],
+) {
+  keys = typist.every_key()
+  var typed: Text = dialog.keys
+  for (choice, has_alt) in presses {
+    key = keys[choice % keys.size]
+    if has_alt {
+      typed.add(alt(key) + typist.wait)
+    } else if key is not "\r" | "\x1b" {
+      typed.add(key)
+    }
+  }
+
+  after = on_sample(typed + "\x1b[200~dy\rdy\r\x1b[201~")  // and a paste
+  expect after.screen.contains(dialog.title) and after.app.plan == Plan.sample()
+  expect not after.app.is_unsaved and not after.app.wants_export
 }
