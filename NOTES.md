@@ -19,6 +19,7 @@
 13. Deleting a part is one change, and one `u` restores the plan exactly.
 14. When a part is deleted, a build keeps its specification and its approval if none of its markets had the part ticked.
 15. The plan that's saved after a deletion opens again, just as it was left.
+16. While a prompt or the move dialog is open, nothing but Enter changes the plan.
 
 ## Other rules
 - A kettle has one plug, one heater and one label. A label that bears two marks is entered as a part of its own, such as "CE+UKCA".

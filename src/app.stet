@@ -45,6 +45,8 @@ pub type App {
   // The selected row of the dialog that moves a market, while that's open.
   pub move_choice: Size? = none,
   pub prompt: Prompt? = none,
+  // Esc has just come, and may be the first half of Alt-Esc.
+  pub is_escape_pending: Bool = false,
   // This is shown until the next key.
   pub notice: Text = "",
 }

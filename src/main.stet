@@ -67,7 +67,7 @@ fn export_if_wanted(folder: Path, edit app: App) {
 }
 
 fn run_view(folder: Path, edit app: App) -> ui.Ending {
-  options = ui.Options { theme: styles.theme, uses_mouse: false, uses_alt: false }
+  options = ui.Options { theme: styles.theme, uses_mouse: false }
   ui.run(edit app, options, (edit draft, edit provider) => with ui.View = edit provider {
     view.show(edit draft)
     autosave(folder, edit draft)

@@ -753,6 +753,6 @@ test "outside a prompt, no Alt key does anything" with scenarios {
         == before
     }
 
-    expect quit(program) == 0
+    expect program.exit_code() is none
   })
 }

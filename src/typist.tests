@@ -13,7 +13,7 @@ pub const down = "\x1b[B"
 pub const right = "\x1b[C"
 pub const left = "\x1b[D"
 const home = "\x1b[H"
-pub const escape = "\x1b"
+pub const escape = "\x1b" + wait  // Without a pause, it would make the next key an Alt key.
 pub const clear = "\x15"
 pub const backspace = "\x7f"
 
@@ -37,7 +37,7 @@ pub table Dialog | keys: Str          | title: Str {
   move           | "m"                | "Move Germany to"
 }
 
-// This isn't a key. It lets the search for the best plan finish.
+// This isn't a key. It lets a second pass, and the search for the best plan finish.
 pub const wait = "⏳"
 
 pub data Outcome { app: App, screen: Text }
@@ -47,11 +47,12 @@ pub fn type_into(plan: Plan, keys: Str, size: (Int, Int) = (80, 24)) -> Outcome 
   var screen = ""
   for index, run in keys.split_text(wait).list() {
     if index > 0 {
+      session.advance(1s)
       finish_search(edit app)
       _ = render(edit session, edit app)
     }
 
-    session.send_keys(run, uses_alt: false)
+    session.send_keys(run)
     screen = render(edit session, edit app)
   }
 

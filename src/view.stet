@@ -16,12 +16,33 @@ pub fn show(edit app: App) {
   with KeyHelp = key_help.Listed.new() { show_all(edit app) }
 }
 
-fn show_all(edit app: App) {
-  ui.intercept_keys(_ => {
-    app.notice.clear()
-    false
+// Keeps Alt keys from the widgets, which take some of them for the plain key. Only those that edit
+// a prompt's text get through.
+//
+// Alt-Esc arrives as Esc twice, so Esc cancels only once no key has turned out to come with it.
+fn filter_keys(edit app: App) {
+  ui.intercept_keys(event => {
+    if replace(edit app.is_escape_pending, false) { return true }
+    match event {
+      :key(:escape, :plain) => app.is_escape_pending = true
+      :key(:char('b' | 'd' | 'f') | :backspace, :alt) if app.prompt is not none => return false
+      :key(_, mods) if mods.has_alt => {}
+      else => {
+        app.notice.clear()
+        return false
+      }
+    }
+
+    true
   })
 
+  if app.is_escape_pending and ui.after("escape", 1ms) {
+    (app.is_escape_pending, app.prompt, app.move_choice, app.notice) = (false, none, none, "")
+  }
+}
+
+fn show_all(edit app: App) {
+  filter_keys(edit app)
   builds = app.plan.builds()
 
   // The warning shares the tabs' row, so it can't push NOT SAVED off the screen or under a dialog.
@@ -78,6 +99,5 @@ fn prompt_dialog(edit app: App) {
     if not prompt.error.is_empty() { ui.text(prompt.error, style: styles.bad) }
     ui.label("Enter accepts, Esc cancels, Ctrl-U clears", style: styles.muted)
     if is_submitted { app.submit() }
-    if ui.is_pressed(:escape) { app.prompt = none }
   })
 }

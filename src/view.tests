@@ -29,9 +29,11 @@ test "whatever is pressed, the plan stays sound, and undo brings back the first 
   first = if is_empty { Plan.new() } else { Plan.sample() }
   var app = App.new(first), session = ui.Session.new((Int(columns), Int(rows)))
   for choice in choices {
-    events = session.active_events()
+    events = session.active_events() + [:key(:escape, :plain)]
     session.send_event(events[choice % events.size])
     if app.screen is :best_plan and app.search is :pending { typist.finish_search(edit app) }
+    _ = session.render((edit provider) => with ui.View = edit provider { show(edit app) })
+    session.advance(1s)
     _ = session.render((edit provider) => with ui.View = edit provider { show(edit app) })
     expect app.plan.find_damage() is none
   }

@@ -163,6 +163,13 @@ fn main() {
   run_session([("2\x1b[B\x1b[Bd", "Deleted p0, which 250 markets had ticked. Press u to undo.")])
   run_session([("1", "Plug p1, heater p0")])
 
+  // Alt-Esc is told from Esc alone, even when each key takes a while.
+  run_session([
+    ("aNew Ze\x1b\x1baland", "New Ze"),
+    ("\x1b\x7fCaledonia", "New Caledonia"),
+    ("\x1b", "q quit"),
+  ])
+
   // This time the window closes during a search for mergers that takes many seconds.
   io.save("kettle/plan.json", whole_world(accepted: 10))
   close_window_on_unsaved_work("4")

@@ -33,7 +33,7 @@ pub fn show(edit app: App) {
       app.move_choice = none
     }
 
-    if key_help.is_pressed(:escape, help: "cancel") { app.move_choice = none }
+    KeyHelp.add(:escape, "cancel")  // The view handles it, for every dialog.
   })
 }
 
