@@ -756,3 +756,37 @@ test "outside a prompt, no Alt key does anything" with scenarios {
     expect program.exit_code() is none
   })
 }
+
+const raise_germany = "v{clear}200,000\r"
+
+test "a plan.json that's deleted is written again at the end" with scenarios {
+  scenarios.run(main, autostart: false, () => {
+    var program = open_sample()
+    press(program, raise_germany, "9 builds: ¥17,477,690.00")
+    if each(false, true) { program = restart(program) }  // so that this run changes nothing
+    remove_file("kettle/plan.json")
+    how = each(Stop.key_q, Stop.hang_up)
+    stop(program, how)
+    expect program.exit_code() == how.exit_code
+    press(start_command("kettle", has_terminal: true), "", "9 builds: ¥17,477,690.00")
+  })
+}
+
+test "a run that began without a plan, and changed nothing, writes none" with scenarios {
+  scenarios.run(main, autostart: false, () => {
+    expect quit(open_plan()) == 0 and read_file("kettle/plan.json") is none
+  })
+}
+
+test "work that an older copy has replaced is kept at the end" with scenarios {
+  scenarios.run(main, autostart: false, () => {
+    program = open_sample()
+    older = read_file("kettle/plan.json") else panic("the sample has been saved")
+    press(program, raise_germany, "9 builds: ¥17,477,690.00")
+    write_file("kettle/plan.json", older)
+    expect quit(program) == 1 and program.terminal_output().contains(`"volume": 200000`)
+    expect program.terminal_output().contains("unsaved-1.json")
+    expect read_file(unsaved_file(1)) == older.replace("180000", "200000")
+    expect read_file("kettle/plan.json") == older
+  })
+}
