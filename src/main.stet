@@ -122,6 +122,10 @@ fn last_save(folder: Path, edit app: App) -> LogLine? {
 }
 
 fn main() -> u8 {
+  // However the editing ends, plan.json is dealt with before the program does.
+  claim after edit_plan(edited, _) returned _ { last_save(folder: edited) called }
+  claim before Signals.exit_with_signal(_) { last_save returned none }
+
   options = cli.read<Options>("variants") catch e { return cli.report(e) }
   folder = options.folder.path()
   _lock = storage.lock(folder) catch e { return io.report(1, "variants: {e.reason}") }

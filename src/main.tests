@@ -790,3 +790,61 @@ test "work that an older copy has replaced is kept at the end" with scenarios {
     expect read_file("kettle/plan.json") == older
   })
 }
+
+// What a run did before it was stopped.
+type History = nothing | opened_empty | opened_sample | changed | changed_back | failed_to_save
+
+// Returns the program, and the plan that it holds.
+fn run_with(history: History) -> (HostProcess, Plan) {
+  var plan = Plan.sample()
+  if history is :nothing | :opened_empty | :changed_back { plan = Plan.new() }
+  if history is :opened_empty | :opened_sample {
+    write_file("kettle/plan.json", storage.to_json(plan))
+  }
+
+  program = open_plan()
+  if history is :changed | :changed_back | :failed_to_save { press(program, "1s", "9 builds") }
+  if history is :changed_back { press(program, "u", "0 builds") }
+  if history is :failed_to_save {
+    main_host().edit_disk(disk => disk.free_bytes = 0)
+    press(program, "y", "NOT SAVED")
+    main_host().edit_disk(disk => disk.free_bytes = 1 << 20)
+    plan.approve(1)
+  }
+
+  (program, plan)
+}
+
+test "however a run ends, its plan is in plan.json, or else it's kept and the user is told"
+    with scenarios {
+  set_time_limit(120s)
+  scenarios.run(main, autostart: false, () => {
+    (history, state, how) = (each(History.all), each(PlanFile.all), each(Stop.all))
+    (program, plan) = run_with(history)
+    ours = storage.to_json(plan)
+    match state {
+      :untouched => {}
+      :reformatted => write_file("kettle/plan.json", ours.replace("\n", "\r\n"))
+      :deleted => remove_file("kettle/plan.json")
+      :other_plan => write_file("kettle/plan.json", `{"next_build": 99}`)
+      :half_edited => write_file("kettle/plan.json", ours.replace(",", ""))
+      :unreadable => {
+        write_file("kettle/plan.json", ours)
+        main_host().edit_disk(disk => disk.denied = ["kettle/plan.json"])
+      }
+    }
+
+    before = read_file("kettle/plan.json")
+    stop(program, how)
+    if state is :other_plan | :half_edited | :unreadable {
+      expect program.exit_code() == 1 and read_file("kettle/plan.json") == before
+      expect read_file(unsaved_file(1)) == ours
+      output = program.terminal_output()
+      expect output.contains(unsaved_file(1)) and output.replace("\r", "").contains(ours)
+    } else {
+      expect program.exit_code() == how.exit_code and read_file(unsaved_file(1)) is none
+      is_left_alone = state is :reformatted or history is :nothing
+      expect read_file("kettle/plan.json") == if is_left_alone { before } else { ours }
+    }
+  })
+}
