@@ -28,6 +28,8 @@ pub type App {
   found_mergers: Frozen<List<Merger>>? = none,
   pub readonly search: Search = :pending,
   pub readonly is_unsaved: Bool = false,
+  // Whether this run has changed the plan, even if that's been saved or undone since.
+  pub readonly has_changed: Bool = false,
   pub own_versions: OwnVersions,
   pub save_error: Text? = none,
   pub wants_export: Bool = false,
@@ -60,6 +62,10 @@ pub type App {
   // A change waits to be saved until `mark_saved` is called.
   claim every method except [mark_saved] {
     if old @is_unsaved or @plan != old @plan { @is_unsaved }
+  }
+
+  claim every method {
+    if old @has_changed or @plan != old @plan { @has_changed }
   }
 
 pub fn App.new(take plan: Plan) -> App { App { own_versions: OwnVersions.new(plan), plan } }
@@ -115,7 +121,7 @@ fn App.set_plan(edit self, take plan: Plan) {
   @plan = plan
   @found_mergers = none
   (@search, @proposal_row) = (:pending, 0)
-  @is_unsaved = true
+  (@is_unsaved, @has_changed) = (true, true)
   @is_export_stale = @last_export.is_stale(@plan)
   @market = min(@market, max(@plan.markets.size - 1, 0))
 }

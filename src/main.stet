@@ -103,14 +103,15 @@ fn unsaved_notice(folder: Path) -> Text {
 }
 
 // If the save fails, this keeps the plan in another file if it can, and returns the error to show.
-fn last_save(folder: Path, edit app: App) -> LogLine? {
+fn last_save(folder: Path, edit app: App, had_file: Bool) -> LogLine? {
   claim if result is none {
-    storage.save(folder, app.plan) returned _
+    storage.ensure_saved(folder, app.plan, _, not had_file and not app.has_changed) returned _
   } else {
     storage.keep_unsaved(folder, app.plan) called
   }
 
-  storage.save(folder, app.plan, edit app.own_versions) catch e {
+  may_be_missing = not had_file and not app.has_changed
+  storage.ensure_saved(folder, app.plan, edit app.own_versions, may_be_missing) catch e {
     path = storage.keep_unsaved(folder, app.plan) catch _ {
       return "can't save the plan, so it's printed above: {e}"
     }
@@ -129,19 +130,20 @@ fn main() -> u8 {
   options = cli.read<Options>("variants") catch e { return cli.report(e) }
   folder = options.folder.path()
   _lock = storage.lock(folder) catch e { return io.report(1, "variants: {e.reason}") }
-  plan = storage.load(folder) catch e { return io.report(1, "variants: {e.reason}") }
+  loaded = storage.load(folder) catch e { return io.report(1, "variants: {e.reason}") }
 
-  var app = App.new(plan)
+  had_file = loaded is not none
+  var app = App.new(loaded else Plan.new())
   app.set_last_export(storage.load_export(folder))
   app.notice = unsaved_notice(folder)
   (exit_code, received) = edit_plan(folder, edit app)
-  if app.is_unsaved {
-    // The window may be closed just after `q`, while this is still writing.
-    error = sockets.ignore_signals([:int, :term, :hup, :quit], () => last_save(folder, edit app))
-    if error is some(message) {
-      Console.print(storage.to_json(app.plan))
-      return io.report(1, "variants: {message}")
-    }
+
+  // The window may be closed just after `q`, while this is still writing.
+  error =
+    sockets.ignore_signals([:int, :term, :hup, :quit], () => last_save(folder, edit app, had_file))
+  if error is some(message) {
+    Console.print(storage.to_json(app.plan))
+    return io.report(1, "variants: {message}")
   }
 
   // This comes after the last save, since a signal's exit code would hide that the save failed.

@@ -145,7 +145,7 @@ test "every change is saved, unless that would replace what somebody else wrote"
       expect screen(program).contains("NOT SAVED") == is_waiting
     }
 
-    expect quit(program) == if is_waiting { 1 } else { 0 }
+    expect quit(program) == if is_waiting or theirs is not none { 1 } else { 0 }
     if theirs is not none { expect read_file("kettle/plan.json") == theirs }
   })
 }

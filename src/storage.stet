@@ -1,4 +1,5 @@
 // The files in a plan's folder.
+import file_details
 import io
 import json
 import markup
@@ -24,16 +25,23 @@ pub fn lock(folder: Path) -> io.File {
   }
 }
 
-// Only a missing file is an empty plan. A damaged one is refused, so that no save replaces it.
-pub fn load(folder: Path) -> Plan {
-  claim if succeeds { has_issued_numbers(result) }
+fn plan_path(folder: Path) -> Path { "{folder}/plan.json" }
 
-  bytes = io.read("{folder}/plan.json") catch e {
-    if e.reason is :missing { return Plan.new() }
-    fail Unusable { reason: "can't read the plan: {e}" }
+// Returns none if it's missing. It refuses a named pipe, since reading one would never end.
+fn read_plan_file(folder: Path) -> List<u8>? {
+  file = file_details.open_regular_file(plan_path(folder)) catch io.Error { reason: :missing, .. } {
+    return none
   }
 
-  plan = json.decode_saved<Plan>(bytes) catch e {
+  file.read_all()
+}
+
+// Returns none only if the file is missing. A damaged one is refused, so that no save replaces it.
+pub fn load(folder: Path) -> Plan? {
+  claim if succeeds and result is some(plan) { has_issued_numbers(plan) }
+
+  bytes = read_plan_file(folder) catch e { fail Unusable { reason: "can't read the plan: {e}" } }
+  plan = json.decode_saved<Plan>(try bytes) catch e {
     fail damaged(if e.path.is_empty() { "{e.reason}" } else { "{e.path} {e.reason}" })
   }
 
@@ -59,6 +67,8 @@ fn OwnVersions.has(self, contents: [u8]) -> Bool {
   @plans.any(plan => plan.value == found)
 }
 
+fn holds(contents: [u8], plan: Plan) -> Bool { OwnVersions.new(plan).has(contents) }
+
 pub data ChangedElsewhere {}
 
 pub ChangedElsewhere is Shown {
@@ -75,9 +85,8 @@ const longest_wait = 1s
 pub fn save(folder: Path, plan: Plan, edit own: OwnVersions) {
   claim if succeeds { io.update returned _ }
 
-  saved = OwnVersions.new(plan)
-  io.update("{folder}/plan.json", wait: longest_wait, found => {
-    if found is some(contents) and not own.has(contents) and not saved.has(contents) {
+  io.update(plan_path(folder), wait: longest_wait, found => {
+    if found is some(contents) and not own.has(contents) and not holds(contents, plan) {
       fail ChangedElsewhere {}
     }
 
@@ -85,7 +94,27 @@ pub fn save(folder: Path, plan: Plan, edit own: OwnVersions) {
     to_json(plan).into_bytes()
   })
 
-  own = saved
+  own = OwnVersions.new(plan)
+}
+
+// Saves the plan unless plan.json already holds it, in any layout. The file is read afresh, since
+// it may have been deleted or replaced after the last save.
+pub fn ensure_saved(folder: Path, plan: Plan, edit own: OwnVersions, may_be_missing: Bool) {
+  claim if succeeds {
+    save(folder, plan) returned _
+      or holds(_, plan) returned true
+      or (may_be_missing and read_plan_file(folder) returned none)
+  }
+
+  found = read_plan_file(folder)
+  if found is none and may_be_missing { return }
+  if found is some(contents) and holds(contents, plan) {
+    // A save that failed may have replaced the file, without making that last.
+    if own.plans.size > 1 { io.sync_parent(plan_path(folder)) }
+    return
+  }
+
+  save(folder, plan, edit own)
 }
 
 fn unsaved_name(number: Int) -> Text { "unsaved-{number}.json" }
@@ -131,7 +160,7 @@ pub fn load_export(folder: Path) -> LastExport {
 }
 
 fn check_not_superseded(folder: Path, own: OwnVersions) {
-  contents = io.read("{folder}/plan.json") catch io.Error { reason: :missing, .. } { return }
+  contents = read_plan_file(folder) else return
   if not own.has(contents) { fail ChangedElsewhere {} }
 }
 

@@ -2,9 +2,9 @@ import system { FakeDisk }
 
 with Fs, Disk, FileInfo, FileControl = FakeDisk.new()
 
-test "a new folder has an empty plan" {
+test "a new folder has no plan" {
   _lock = lock("kettle")
-  expect load("kettle") == Plan.new()
+  expect load("kettle") is none
 }
 
 test "a plan reads back with its approvals, and a blank stays distinct from none" {
@@ -16,7 +16,7 @@ test "a plan reads back with its approvals, and a blank stays distinct from none
   plan.set_price(:plug, 4, none)
   var own = OwnVersions.new(Plan.new())
   save(".", plan, edit own)
-  expect load(".") == plan and load(".").build(1).status == :approved
+  expect load(".") == plan and load(".") is some(loaded) and loaded.build(1).status == :approved
 }
 
 test "a save that fails at any point doesn't stop the next one" {
@@ -30,6 +30,26 @@ test "a save that fails at any point doesn't stop the next one" {
   plan.approve(2)
   save(".", plan, edit own)
   expect load(".") == plan
+}
+
+test "a plan that a failed save left in the file counts as saved only once it will last" {
+  var own = OwnVersions.new(Plan.new())
+  Fs.syncs_before_failure = 1
+  expect save(".", Plan.sample(), edit own) fails io.Error { .. }
+  expect load(".") == Plan.sample()
+  expect ensure_saved(".", Plan.sample(), edit own, may_be_missing: false) fails io.Error { .. }
+
+  (Fs.syncs_before_failure, Fs.free_bytes) = (none, 0)
+  ensure_saved(".", Plan.sample(), edit own, may_be_missing: false)
+}
+
+test "a named pipe in place of plan.json is refused, and not waited for" {
+  var own = OwnVersions.new(Plan.new())
+  file_details.make_pipe("plan.json", 0o600)
+  expect ensure_saved(".", Plan.new(), edit own, may_be_missing: true) fails io.Error {
+    reason: :not_file,
+    ..,
+  }
 }
 
 test "a backup that's restored isn't saved over, even if this run wrote it" {
@@ -125,7 +145,8 @@ test "an approval that's waiting for a number that's still to be given out is re
 test "a plan that already has names that look alike opens, and can be edited and saved" {
   twin = each("ＵＳＡ", "USA\u{200b}", "\u{200b}")
   io.save("plan.json", to_json(Plan.sample()).replace("Canada", twin).replace(`"B"`, `"Ａ"`))
-  var plan = load("."), own = OwnVersions.new(load("."))
+  var plan = load(".") else panic("it was just written")
+  var own = OwnVersions.new(plan)
   expect plan.markets[7].name == "USA" and plan.markets[8].name == twin
   plan.set_volume(each(7, 8), 5)
   save(".", plan, edit own)
@@ -133,7 +154,7 @@ test "a plan that already has names that look alike opens, and can be edited and
 
   plan.rename_market(8, "Guam")
   save(".", plan, edit own)
-  expect load(".").markets[8].name == "Guam"
+  expect load(".") is some(renamed) and renamed.markets[8].name == "Guam"
 }
 
 test "only a missing export counts as none" {

@@ -64,6 +64,18 @@ fn close_window_on_unsaved_work(last_keys: Str) {
   io.remove("kettle/unsaved-1.json")
 }
 
+fn close_window_on_deleted_plan() {
+  saved = io.read_text("kettle/plan.json")
+  child = start()
+  terminal = Exec.stream(child, :input) else panic("it has no terminal")
+  var screen = tui.Pane.new(80, 24, 0)
+  wait_for(terminal, edit screen, "1 Markets")
+  io.remove("kettle/plan.json")
+  Net.close(terminal)
+  _ = exec.wait_for_end(child)
+  if io.read_text("kettle/plan.json") != saved { panic("another plan came back") }
+}
+
 // A market for every country in the world, any of which can share, which is the search's worst
 // case. The more parts they accept, the longer it takes.
 fn whole_world(accepted: Size) -> Text {
@@ -144,6 +156,7 @@ fn main() {
     panic("a sheet is missing")
   }
 
+  close_window_on_deleted_plan()
   close_window_on_unsaved_work("2")
 
   io.save("kettle/plan.json", whole_world(accepted: 1))
