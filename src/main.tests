@@ -1,4 +1,5 @@
 // These tests run the real main on a simulated machine.
+import file_details
 import json
 import sim
 import tasks
@@ -846,5 +847,38 @@ test "however a run ends, its plan is in plan.json, or else it's kept and the us
       is_left_alone = state is :reformatted or history is :nothing
       expect read_file("kettle/plan.json") == if is_left_alone { before } else { ours }
     }
+  })
+}
+
+fn make_link(target: Path, at: Path) {
+  main_host().edit_disk(disk => with Fs, Disk, FileInfo, FileControl = edit disk {
+    file_details.make_symlink(target, at) catch e { panic("{e}") }
+  })
+}
+
+test "x is refused while specifications.html is a link" with scenarios {
+  scenarios.run(main, autostart: false, () => {
+    program = open_sample()
+    sample = storage.to_json(Plan.sample())
+    write_file(unsaved_file(1), sample)
+    target: Path = if each(true, false) { "plan.json" } else { "unsaved-1.json" }
+    make_link(target, "kettle/specifications.html")
+    press(program, "x", "NOT EXPORTED: specifications.html is a symbolic link")
+    expect read_file("kettle/plan.json") == sample and read_file(unsaved_file(1)) == sample
+
+    remove_file(export_file)
+    press(program, "x", "Exported to")
+    expect quit(program) == 0 and read_file("kettle/plan.json") == sample
+  })
+}
+
+test "x is refused while the plan is kept in specifications.html" with scenarios {
+  scenarios.run(main, autostart: false, () => {
+    sample = storage.to_json(Plan.sample())
+    write_file(export_file, sample)
+    make_link("specifications.html", "kettle/plan.json")
+    program = open_plan()
+    press(program, "x", "NOT EXPORTED: plan.json is a link to specifications.html")
+    expect quit(program) == 0 and read_file(export_file) == sample
   })
 }
