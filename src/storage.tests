@@ -178,3 +178,66 @@ test "a number isn't free if a folder has its name" {
   io.make_folders("kettle/unsaved-1.json")
   expect keep_unsaved("kettle", Plan.sample()).display() == "kettle/unsaved-2.json"
 }
+
+type Name = plan | export | unsaved | other
+
+fn Name.path(self) -> Path {
+  match self {
+    :plan => "plan.json"
+    :export => "specifications.html"
+    :unsaved => "unsaved-1.json"
+    :other => "other"
+  }
+}
+
+type Entry = missing | plan_file | link(Name)
+
+// Where the links from this name end, unless they go round in a circle.
+fn destination(entries: [Entry], start: Name) -> Name? {
+  var name = start
+  for _ in entries {
+    :link(target) = entries[Int(name)] else return name
+    name = target
+  }
+
+  none
+}
+
+fn contents_of(name: Name) -> List<u8>? {
+  io.read(name.path()) catch _ { none }
+}
+
+test "however the folder's files are linked, an export changes no file but its own" {
+  choices: List<Entry> = [Entry.missing, :plan_file][..] + Name.all.map(name => Entry.link(name))
+  entries = [each(choices), each(choices), each(choices), each(choices)]
+  for name in Name.all {
+    match entries[Int(name)] {
+      :missing => {}
+      :plan_file => io.save(name.path(), to_json(Plan.new()))
+      :link(target) => file_details.make_symlink(target.path(), name.path())
+    }
+  }
+
+  before = Name.all.map(name => contents_of(name))
+  is_exported = {
+    _ = save_export(".", export.document(Plan.new(), Moment.epoch()), OwnVersions.new(Plan.new()))
+    true
+  } catch _ {
+    false
+  }
+
+  expect contents_of(:plan) == before[Int(Name.plan)]
+  if before[Int(Name.unsaved)] is some(kept) { expect contents_of(:unsaved) == kept }
+  for name in Name.all {
+    if not is_exported or destination(entries, name) != :export {
+      expect contents_of(name) == before[Int(name)]
+    }
+  }
+
+  own_entry = entries[Int(Name.export)]
+  expect is_exported
+    == (own_entry is not :link(_)
+      and destination(entries, :plan) is some(end)
+      and end != :export
+      and not (own_entry is :plan_file and destination(entries, :unsaved) == :export))
+}
