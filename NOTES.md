@@ -55,6 +55,7 @@
 - Only one copy of the program can have a folder open. It refuses a damaged plan.json, including one with a build or an approval whose number hasn't been given out yet. Edit that by hand only while the program is closed.
 - A save fails if plan.json has been changed from outside: by hand, from a backup, or by a second copy that got in because the folder or its .lock was replaced. The two plans aren't combined. A plan.json that has been deleted is written again.
 - When plan.json has been changed from outside or can't be read, `x` shows NOT EXPORTED with the reason and leaves the export alone, even if there's nothing to save. A missing plan.json doesn't stop it, and nor does one whose layout alone has changed.
+- `x` also shows NOT EXPORTED with the reason, and changes no file, when specifications.html is a symbolic link, or plan.json is a symbolic link that leads to it, even if the link's target is missing. So it does when specifications.html holds a plan that an unsaved file links to. A hard link doesn't stop it, since the other name keeps its contents.
 - A failed save shows NOT SAVED and is tried every two seconds. If it still fails at the end, the plan is printed and the exit code is 1, even if a signal or a closed window stopped the program. A signal waits for a search for mergers to finish, and one that comes during the last save is ignored.
 - However the program is stopped, short of a kill, it checks plan.json, even with nothing to save. One that holds this plan, in any layout, is left as it is. A missing one is written again, unless the run began without one and changed nothing; a change that was undone counts as a change. If it holds another plan or can't be read, or its folder is gone, that's a failed last save, even for a superseded copy or an empty plan.
 - After a failed last save, the plan is also written into its folder as unsaved-1.json, or the lowest such number that's free, and the error names it. It replaces no file. Each start names any such files until the first key, or says that the folder can't be listed. The program never loads or removes them.

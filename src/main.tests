@@ -865,9 +865,6 @@ test "x is refused while specifications.html is a link" with scenarios {
     make_link(target, "kettle/specifications.html")
     press(program, "x", "NOT EXPORTED: specifications.html is a symbolic link")
     expect read_file("kettle/plan.json") == sample and read_file(unsaved_file(1)) == sample
-
-    remove_file(export_file)
-    press(program, "x", "Exported to")
     expect quit(program) == 0 and read_file("kettle/plan.json") == sample
   })
 }

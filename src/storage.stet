@@ -62,12 +62,16 @@ pub type OwnVersions { plans: List<Frozen<Plan>> }
 
 pub fn OwnVersions.new(loaded: Plan) -> OwnVersions { OwnVersions { plans: [Frozen.of(loaded)] } }
 
+fn plan_in(contents: [u8]) -> Plan? {
+  json.decode_saved<Plan>(contents) catch _ { none }
+}
+
 fn OwnVersions.has(self, contents: [u8]) -> Bool {
-  found = json.decode_saved<Plan>(contents) catch _ { return false }
+  found = plan_in(contents) else return false
   @plans.any(plan => plan.value == found)
 }
 
-fn holds(contents: [u8], plan: Plan) -> Bool { OwnVersions.new(plan).has(contents) }
+fn holds(contents: [u8], plan: Plan) -> Bool { plan_in(contents) == plan }
 
 pub data ChangedElsewhere {}
 
@@ -164,12 +168,50 @@ fn check_not_superseded(folder: Path, own: OwnVersions) {
   if not own.has(contents) { fail ChangedElsewhere {} }
 }
 
+// An export would write through a link, and replace another file.
+pub type Linked = export_is_link | link_to_export(name: Text)
+
+pub Linked is Shown {
+  fn text(self) -> LogLine {
+    match self {
+      :export_is_link => "specifications.html is a symbolic link."
+      :link_to_export(name) => "{system.unquoted_line(name)} is a link to specifications.html."
+    }
+  }
+}
+
+fn is_link(path: Path) -> Bool { file_details.metadata(path, follow: false)?.kind == :link }
+
+fn links_to(link: Path, target: Path) -> Bool {
+  if not is_link(link) { return false }
+  io.is_same_file(link, target) catch io.Error { reason: :invalid, .. } { false }  // a loop
+}
+
+fn check_links(folder: Path) {
+  (plan, path) = (plan_path(folder), export_path(folder))
+  if is_link(path) { fail Linked.export_is_link }
+
+  // The export mustn't take the place of a missing plan either.
+  is_broken = is_link(plan) and io.stat(plan) is none
+  if links_to(plan, path) or (is_broken and io.is_within(file_details.resolve_link(plan), path)) {
+    fail Linked.link_to_export("plan.json")
+  }
+}
+
+fn check_not_unsaved_work(folder: Path) {
+  for name in list_unsaved(folder) {
+    if links_to("{folder}/{name}", export_path(folder)) { fail Linked.link_to_export(name) }
+  }
+}
+
 // Returns where the document went. Updates take turns, so a copy that supersedes this one just
 // after the check still gets to export last.
 pub fn save_export(folder: Path, document: Html, own: OwnVersions) -> Path {
   path = export_path(folder)
-  io.update(path, wait: longest_wait, _ => {
+  check_links(folder)
+  io.update(path, wait: longest_wait, found => {
     check_not_superseded(folder, own)
+    if found is some(contents) and plan_in(contents) is not none { check_not_unsaved_work(folder) }
     copy document.text().bytes
   })
 

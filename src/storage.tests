@@ -241,3 +241,11 @@ test "however the folder's files are linked, an export changes no file but its o
       and end != :export
       and not (own_entry is :plan_file and destination(entries, :unsaved) == :export))
 }
+
+test "an export works again once its link is removed" {
+  (document, own) = (export.document(Plan.new(), Moment.epoch()), OwnVersions.new(Plan.new()))
+  file_details.make_symlink("plan.json", "specifications.html")
+  expect save_export(".", document, own) fails Linked.export_is_link
+  io.remove("specifications.html")
+  expect io.read_text(save_export(".", document, own)) == document.text()
+}
