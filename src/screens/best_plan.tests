@@ -1,6 +1,6 @@
 import /src/fixtures
 import /src/proposals
-import /src/typist { down, on_sample, right, type_into, wait }
+import /src/typist { clear, down, on_sample, right, type_into, wait }
 
 // The screen's lines, without their borders and padding.
 fn lines_of(screen: Str) -> List<Text> {
@@ -128,4 +128,35 @@ test "an approved build stays alone and approved" {
   both = on_sample(and_ireland)
   expect both.screen.contains("approved: builds 2, 5.") and rows_of(both.screen).is_empty()
   expect on_sample("{and_ireland}\r").app.plan == both.app.plan
+}
+
+// These start from the sample's first screen. The second leaves Canada selected.
+const blank_plug_a = "2{down.repeat(5)}\r{clear}\r1"
+const canada_to_build_7 = "{down.repeat(8)}m{down.repeat(6)}\r"
+
+fn totals_of(screen: Str) -> List<Text> { rows_of(screen).map(row => "{row.cut_text(" + ").0}") }
+
+const rows_without_plug_a: List<Text> = ["6 builds: ¥17,333,300.00", "5 builds: ¥17,345,050.00"]
+
+test "a blank price that may hide a saving is named, with rows or without" {
+  keys = "{canada_to_build_7}{blank_plug_a}5{wait}"
+  (before, taken) = (on_sample(keys).screen, on_sample("{keys}\r{wait}").screen)
+  expect totals_of(before) == rows_without_plug_a and rows_of(taken).is_empty()
+  for screen in [before, taken] {
+    expect lines_of(screen)[2..4] == ["Best found", "1 missing price may hide a saving: plug A."]
+  }
+
+  priced = on_sample("{keys}\ru2\r2.40\r5{wait}").screen
+  expect priced.contains("Cheapest possible") and not priced.contains("missing price")
+  expect totals_of(priced)[0] == "7 builds: ¥17,101,300.00"
+}
+
+test "a blank price that only blocked or approved builds have ticked hides nothing" {
+  blocked = on_sample("{blank_plug_a}5{wait}").screen
+  approved = on_sample("{blank_plug_a}{canada_to_build_7}y5{wait}").screen
+  expect totals_of(blocked)[0] == "7 builds: ¥11,021,300.00"
+  expect totals_of(approved) == rows_without_plug_a
+  for screen in [blocked, approved] {
+    expect screen.contains("Cheapest possible") and not screen.contains("missing price")
+  }
 }
