@@ -1,6 +1,7 @@
 // Regroupings of the free markets that would lower the total. A search finds them, and `appraise`
 // works out what each would do to the plan.
 import ./amounts { Cost }
+import ./catalog { Kind, Part }
 import ./market { BuildNumber }
 import ./plan { Build, Plan, cost_if_known, known_cost }
 import ./search/families
@@ -26,6 +27,24 @@ pub type Answer {
   pub readonly is_exact: Bool,
 }
   claim every row in @rows { is_true_of(row, @plan) }
+
+// A free market has ticked it, and its price is blank.
+pub spec fn may_hide_saving(plan: Plan, kind: Kind, part: Part) -> Bool {
+  part.price is none and any build in plan.builds() {
+    build.kettle is not none
+      and build.status is not :approved
+      and any market in build.markets { market.lists(kind, part.name) }
+  }
+}
+
+pub fn Answer.is_cheapest_possible(self) -> Bool {
+  claim result
+    == (@is_exact and every kind: Kind {
+      every part in @plan.catalog.parts.at(kind) { not may_hide_saving(@plan, kind, part) }
+    })
+
+  @is_exact
+}
 
 // Its figures are those of the builds afterward, each of which is either as it was or as it's
 // listed.

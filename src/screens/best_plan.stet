@@ -48,7 +48,7 @@ pub fn show(edit app: App, builds: [Build], columns: Size) {
 }
 
 fn certainty(answer: Answer) -> Text {
-  if answer.is_exact { return "Cheapest possible" }
+  if answer.is_cheapest_possible() { return "Cheapest possible" }
   "Best found (a family has over {exact.max_markets} markets, so there may be a cheaper way)"
 }
 

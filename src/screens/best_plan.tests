@@ -1,4 +1,6 @@
+import /src/catalog { Kind }
 import /src/fixtures
+import /src/model { Model }
 import /src/proposals
 import /src/typist { clear, down, on_sample, right, type_into, wait }
 
@@ -159,4 +161,32 @@ test "a blank price that only blocked or approved builds have ticked hides nothi
   for screen in [blocked, approved] {
     expect screen.contains("Cheapest possible") and not screen.contains("missing price")
   }
+}
+
+test "no quote could beat Cheapest possible, and the prices that might are named" (seed: u32) {
+  var plan = fixtures.random_plan(seed, 5)
+
+  // One market can keep a part from blocking another.
+  for market in 1..3 { plan.assign(market, 1) }
+  kind = each(Kind.all)
+  plan.set_price(kind, seed % 3, none)
+
+  var model = Model.of(plan.catalog, plan.markets)
+  free = model.free_markets()
+  missing = model.parts.filter(part => {
+    part.price is none and free.any(market => model.markets[market].ticks.has(part.id))
+  })
+
+  screen = type_into(plan, "5{wait}", (200, 24)).screen
+  expect screen.contains("Cheapest possible") == missing.is_empty()
+  expect screen.contains("Best found") != missing.is_empty()
+  for part in model.parts {
+    expect lines_of(screen)[3].contains("{part.kind.name} {part.name}") == missing.has(part)
+  }
+
+  if not screen.contains("Cheapest possible") { return }
+  model.markets = free.map(market => model.markets[market])
+  lowest = model.lowest_totals(model.free_markets())
+  for edit part in model.parts { part.price = part.price else 0 }
+  expect model.lowest_totals(model.free_markets()) == lowest
 }
