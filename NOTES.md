@@ -15,7 +15,7 @@
 9. Work that can't be saved at the end is kept in a file whenever the folder can take one.
 10. Taking a proposal gives exactly the builds shown, and lowers the total by exactly the saving shown, which is above zero.
 11. Taking a proposal changes only which builds the free markets are in. Every approved build stays approved and unchanged, and no market is lost or becomes blocked.
-12. The Best plan screen says "Cheapest possible" only when that's true.
+12. The Best plan screen says "Cheapest possible" only when that's true, and only if no free market has ticked a part without a price.
 13. Deleting a part is one change, and one `u` restores the plan exactly.
 14. When a part is deleted, a build keeps its specification and its approval if none of its markets had the part ticked.
 15. The plan that's saved after a deletion opens again, just as it was left.
@@ -38,6 +38,7 @@
 - A market is free unless its build is approved now, or is blocked. No market joins or leaves such a build in a proposal, and the Best plan screen names it with the reason.
 - That screen's first row is the cheapest proposal, and a tie goes to fewer builds. Then comes the cheapest for each smaller number of builds. A row appears only if its exact total is lower than today's, so a number of builds can be skipped. The same plan always gives the same rows.
 - The screen says "Best found" whenever a family has more than 14 free markets. README.md says what's still promised of the first row then. Nothing more is promised of the lower rows.
+- It also says "Best found" whenever a free market has ticked a part whose price is blank, with rows or without, even if no price would in fact give a saving. It gives the number of those parts, and names as many as fit in three lines, in the order of the Prices screen. The rows still leave out every build that a blank price would block.
 - In a proposal, a build made of whole old builds takes the lowest of their numbers. The rest get new numbers, in the order in which their earliest markets were added.
 - Taking a proposal is one change, and records no approval. If it puts a build back just as it was once approved, under the same number, that approval counts again, as after any other change.
 - The search for the best plan runs only while its screen is open. Meanwhile the screen says "Searching", Enter does nothing, and other keys and signals act within a second, though `4` still waits for the Mergers screen's own search. Leaving the screen drops an unfinished search. Its rows are kept until the next change or undo. If it breaks down, the screen says so, and the program carries on.

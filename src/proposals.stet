@@ -1,7 +1,7 @@
 // Regroupings of the free markets that would lower the total. A search finds them, and `appraise`
 // works out what each would do to the plan.
 import ./amounts { Cost }
-import ./catalog { Kind, Part }
+import ./catalog { ByKind, Kind, Part }
 import ./market { BuildNumber }
 import ./plan { Build, Plan, cost_if_known, known_cost }
 import ./search/families
@@ -24,9 +24,13 @@ pub type Proposal {
 pub type Answer {
   pub readonly plan: Plan,
   pub readonly rows: List<Proposal>,
+  // Whether the search covered every grouping that can be priced.
   pub readonly is_exact: Bool,
+  // The parts whose missing prices may hide a saving.
+  pub readonly unpriced: ByKind<List<Part>>,
 }
   claim every row in @rows { is_true_of(row, @plan) }
+  claim every kind: Kind { lists_unpriced(@unpriced.at(kind), @plan, kind) }
 
 // A free market has ticked it, and its price is blank.
 pub spec fn may_hide_saving(plan: Plan, kind: Kind, part: Part) -> Bool {
@@ -37,13 +41,37 @@ pub spec fn may_hide_saving(plan: Plan, kind: Kind, part: Part) -> Bool {
   }
 }
 
+pub spec fn lists_unpriced(listed: [Part], plan: Plan, kind: Kind) -> Bool {
+  parts = plan.catalog.parts.at(kind)
+  (every part in listed { parts.has(part) and may_hide_saving(plan, kind, part) })
+    and every part in parts {
+      if may_hide_saving(plan, kind, part) { listed.has(part) }
+    }
+}
+
+fn unpriced_parts(plan: Plan) -> ByKind<List<Part>> {
+  claim every kind: Kind { lists_unpriced(result.at(kind), plan, kind) }
+
+  builds = plan.builds()
+  var parts = copy plan.catalog.parts
+  for kind in Kind.all {
+    parts.at(kind).retain(
+      part => part.price is none and builds.any(build => {
+        build.is_free() and build.markets.any(market => market.lists(kind, part.name))
+      })
+    )
+  }
+
+  parts
+}
+
 pub fn Answer.is_cheapest_possible(self) -> Bool {
   claim result
     == (@is_exact and every kind: Kind {
       every part in @plan.catalog.parts.at(kind) { not may_hide_saving(@plan, kind, part) }
     })
 
-  @is_exact
+  @is_exact and Kind.all.all(kind => @unpriced.at(kind).is_empty())
 }
 
 // Its figures are those of the builds afterward, each of which is either as it was or as it's
@@ -86,7 +114,7 @@ pub fn find(plan: Plan) -> Answer {
 
   found = families.search(plan)
   rows = found.groupings.filter_map(grouping => appraise(plan, plan.numbers_for(grouping.groups)))
-  Answer { plan, rows, is_exact: found.is_exact }
+  Answer { plan, rows, is_exact: found.is_exact, unpriced: unpriced_parts(plan) }
 }
 
 // Returns none unless it lowers the total.

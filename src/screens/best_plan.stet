@@ -3,6 +3,7 @@ import extra/term_ui as ui
 import extra/tui { Run }
 import /src/amounts { cost_text }
 import /src/app { App }
+import /src/catalog { Kind }
 import /src/market { names_of }
 import /src/plan { Build, Plan, Status }
 import /src/proposals { Answer, Proposal }
@@ -14,13 +15,17 @@ import ./wording
 
 // The rows keep this much room, however much the panel has to say.
 const usual_list_rows = 5
+const max_unpriced_rows = 3
 
 pub fn show(edit app: App, builds: [Build], columns: Size) {
   fixed = builds.filter(build => not build.is_free())
   match app.search {
     :pending => ui.label("Searching…", style: styles.heading)
     :failed(reason) => ui.text("The search broke down: {reason}", style: styles.bad)
-    :found(answer) => ui.text(certainty(answer.value), style: styles.heading)
+    :found(answer) => {
+      ui.text(certainty(answer.value), style: styles.heading)
+      show_unpriced(answer.value)
+    }
   }
 
   for status in Status.all {
@@ -49,7 +54,19 @@ pub fn show(edit app: App, builds: [Build], columns: Size) {
 
 fn certainty(answer: Answer) -> Text {
   if answer.is_cheapest_possible() { return "Cheapest possible" }
+  if answer.is_exact { return "Best found" }
   "Best found (a family has over {exact.max_markets} markets, so there may be a cheaper way)"
+}
+
+// Their number comes first, since the names may be cut short.
+fn show_unpriced(answer: Answer) {
+  names = Kind.all.flat_map(kind => answer.unpriced.at(kind).map(part => "{kind.name} {part.name}"))
+  if names.is_empty() { return }
+
+  count = names.size.with_noun("missing price", "missing prices")
+  ui.column(height: :at_most(max_unpriced_rows), () => {
+    ui.text("{count} may hide a saving: {names.join(", ")}.", style: styles.unknown)
+  })
 }
 
 fn show_rows(edit app: App, proposals: [Proposal], fixed: [Build], columns: Size, rows: Size) {

@@ -1,4 +1,3 @@
-import /src/catalog { Kind }
 import /src/fixtures
 import /src/model { Model }
 import /src/proposals
@@ -189,4 +188,28 @@ test "no quote could beat Cheapest possible, and the prices that might are named
   lowest = model.lowest_totals(model.free_markets())
   for edit part in model.parts { part.price = part.price else 0 }
   expect model.lowest_totals(model.free_markets()) == lowest
+}
+
+// M1 has ticked each unpriced plug, and shares a build with M2, which hasn't.
+fn with_unpriced_plugs(markets: Size, plugs: Size) -> Plan {
+  var plan = fixtures.graded_markets(markets)
+  plan.assign(1, 1)
+  for number in 1..=plugs {
+    plan.add_part(:plug, "Q{number}")
+    plan.toggle(0, :plug, number)
+  }
+
+  plan
+}
+
+test "missing prices are counted, and named as far as they fit, for a family of any size" {
+  (markets, plugs) = (each(2, 5, 15), each(12, 200))
+  plan = with_unpriced_plugs(markets, plugs)
+  screen = type_into(plan, "5{wait}").screen
+  shown = lines_of(screen)[3..6].join(" ")
+  expect lines_of(screen)[2].starts_with("Best found")
+  expect screen.contains("a family has over 14") == (markets == 15)
+  expect shown.starts_with("{plugs} missing prices may hide a saving: plug Q1, plug Q2,")
+  expect shown.contains("plug Q{plugs}.") == (plugs == 12) and shown.contains("…") == (plugs == 200)
+  expect rows_of(screen).size == min(proposals.find(plan).rows.size, usual_list_rows)
 }
