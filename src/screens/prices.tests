@@ -147,3 +147,24 @@ test "a deletion spares the builds without that tick, can be saved, and is undon
     expect storage.to_json(type_into(before, keys + "u").app.plan) == storage.to_json(before)
   }
 }
+
+// Germany accepts only the labels CE and RCM, and France only CE.
+fn relying_on_ce() -> Plan {
+  var plan = Plan.sample()
+  for (market, label) in [(0, 1), (0, 2), (2, 1)] { plan.toggle(market, :label, label) }
+  plan.approve(1)
+  plan
+}
+
+test "a deletion says that it has left a build with a conflict" {
+  keys = keys_to_delete(:label, "CE")
+  screen = type_into(relying_on_ce(), keys).screen
+  expect screen.contains("""
+    Deleted CE, which 5 markets had ticked. Press u to undo.
+    The label for 1 market is now unknown, which blocks approval.
+    1 build now has a conflict, which blocks approval.
+    """)
+  expect screen.contains("9 builds: ¥12,198,200.00")
+  expect type_into(relying_on_ce(), keys + "u").screen.contains("9 builds: ¥17,178,490.00")
+  expect not on_sample(keys).screen.contains("conflict")
+}
