@@ -126,6 +126,15 @@ pub fn Model.sheet(self, number: BuildNumber) -> Sheet? {
   sheet
 }
 
+// The markets that have answered for a plug, a heater or a label have none in common.
+pub fn Model.has_conflict(self, number: BuildNumber) -> Bool {
+  [Kind.plug, :heater, :label].any(kind => {
+    answering = @markets.filter(market => market.build == number and market.answered.has(kind))
+    not answering.is_empty()
+      and not @parts_of(kind).any(part => answering.all(market => market.ticks.has(part.id)))
+  })
+}
+
 pub fn Model.is_approved(self, number: BuildNumber) -> Bool {
   @sheet(number) is some(sheet) and @approved.get(number) == sheet
 }

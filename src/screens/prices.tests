@@ -2,6 +2,7 @@ import json
 import /src/amounts { cost_text }
 import /src/catalog { Part, hardware }
 import /src/fixtures { Small }
+import /src/model { Model }
 import /src/storage
 import /src/typist { clear, down, escape, keys_to_delete, on_sample, type_into, wait }
 
@@ -167,4 +168,48 @@ test "a deletion says that it has left a build with a conflict" {
   expect screen.contains("9 builds: ¥12,198,200.00")
   expect type_into(relying_on_ce(), keys + "u").screen.contains("9 builds: ¥17,178,490.00")
   expect not on_sample(keys).screen.contains("conflict")
+}
+
+fn sentence_about_conflicts(count: Size) -> Text {
+  if count == 1 { "1 build now has a conflict" } else { "{count} builds now have a conflict" }
+}
+
+test "no deletion blocks a build without saying why" (seed: u32, blank: Small) {
+  var plan = fixtures.random_plan(seed, 8)
+  for market in [1, 3, 5] { plan.assign(market, plan.markets[market - 1].build) }
+  plan.set_blank(blank, hardware[seed % 3])
+  before = Model.of(plan.catalog, plan.markets)
+  for part in before.parts {
+    var after = copy before
+    if not after.remove_part(part) { continue }
+
+    screen = type_into(plan, keys_to_delete(part.kind, part.name, plan.catalog)).screen
+    conflicts = before.numbers()
+      .filter(number => after.has_conflict(number) and not before.has_conflict(number))
+    expect screen.contains("conflict") != conflicts.is_empty()
+    expect conflicts.is_empty() or screen.contains("\n" + sentence_about_conflicts(conflicts.size))
+    for number in before.numbers() {
+      if before.sheet(number) is none or after.sheet(number) is not none { continue }
+      has_blank = after.markets.any(market => market.build == number and market.answered.size < 4)
+      expect conflicts.has(number) or (has_blank and screen.contains("is now unknown"))
+    }
+  }
+}
+
+test "the warnings after a deletion can be read at 80 by 24, however long the part's name is" {
+  var plan = relying_on_ce()
+  name = each("x", "插", "x".repeat(40) + " ").repeat(each(1, 100, 3000)) + "!"
+  plan.rename_part(:label, 0, name)
+  shown =
+    type_into(plan, keys_to_delete(:label, name, plan.catalog)).screen.words().list().join(" ")
+  for words in [
+    "Deleted",
+    "5 markets had ticked",
+    "u to undo",
+    "for 1 market is now unknown",
+    "1 build now has a conflict",
+    "q quit",
+  ] {
+    expect shown.contains(words)
+  }
 }
