@@ -1,7 +1,7 @@
 # Notes
 
 ## Open questions
-- Should `d` also delete a language that markets require? For now it's refused, by rule 2. A tick on a plug, a heater or a label offers a choice, but one on a language is a demand, and nothing else meets it. Without it, a build would get a cheaper manual that lacks the language, and could be approved.
+None.
 
 ## Rules that must always hold
 1. A build uses only parts that every one of its markets accepts, and the cheapest of those.
@@ -48,9 +48,10 @@
 - When a market or a part is added or renamed, its name has to differ from the other markets', or those of the other parts of its kind. Case doesn't count. Full-width letters, digits, punctuation and spaces (U+FF01 to U+FF60, and U+3000) count as the ordinary ones. U+00AD, U+200B to U+200F, U+2060 and U+FEFF are ignored, and a name that's then blank is refused.
 - A name is stored as typed, less the spaces at its ends. It can't have control characters, which include U+200E and U+200F.
 - A saved plan's names need only differ by more than case, so one with names that look alike opens, and can be edited and saved. Renaming one of those needs a name that's distinct.
-- Deleting a plug, a heater or a label unticks it in every market. The message names it, says how many markets had it ticked if any did, and says that `u` undoes it. It names no markets, so it fits at 80 by 24 however many there are.
+- Deleting a plug, a heater or a label unticks it in every market. The message names it, says how many markets had it ticked if any did, and says that `u` undoes it. It names no markets or builds, and cuts a name short at 600 columns, so it always fits at 80 by 24.
 - A market that accepted only the deleted part is left with a blank, as if it had been unticked by hand, so its build is blocked. The message says how many markets that happened to.
-- A language can't be deleted while a market requires it. The message says so, with the number of those markets, and nothing changes.
+- The message also says how many builds now have a conflict that had none before, if any do. That includes one that was already blocked by a blank.
+- A language can't be deleted while a market requires it, since nothing else meets that demand. The message says so, with the number of those markets, and nothing changes.
 - The panel that explains the selection grows to half of the screen. On Markets and Sharing, what still doesn't fit ends in …, and the export has it all for each build. On Mergers it scrolls. The panel on Best plan grows until five rows are left above it, and scrolls too.
 - Undo goes back as far as the start of the run. It may take back a build number that's been exported, and the export is then out of date.
 - Only one copy of the program can have a folder open. It refuses a damaged plan.json, including one with a build or an approval whose number hasn't been given out yet. Edit that by hand only while the program is closed.

@@ -4,6 +4,8 @@ import extra/term_ui as ui
 import /src/amounts { Price, price_text }
 import /src/app { App }
 import /src/catalog { Catalog, Kind }
+import /src/market { BuildNumber }
+import /src/obstacles
 import /src/plan { Plan }
 import ./key_help
 import ./styles
@@ -11,6 +13,9 @@ import ./styles
 const indent = "  "
 const usual_title_width = 30
 const figure_width = 20
+
+// However a name this wide wraps, the rest of the message still fits at 80 by 24.
+const max_deleted_name_width = 600
 
 type Row = setup_cost | heading(Kind) | part(kind: Kind, index: Size)
 
@@ -63,31 +68,45 @@ fn add_key(edit app: App, kind: Kind) {
 }
 
 fn delete(edit app: App, kind: Kind, index: Size) {
-  name = app.plan.catalog.parts.at(kind)[index].name
-  (ticks, blanks_before) = (app.plan.tick_count(kind, name), blank_count(app.plan, kind))
+  before = copy app.plan
   app.change((edit plan) => plan.remove_part(kind, index)) catch refusal {
     app.notice = refusal.message()
     return
   }
 
-  app.notice = deletion_notice(kind, name, ticks, blank_count(app.plan, kind) - blanks_before)
+  app.notice = deletion_notice(before, app.plan, kind, before.catalog.parts.at(kind)[index].name)
 }
 
 fn blank_count(plan: Plan, kind: Kind) -> Size {
   plan.markets.count(market => market.is_blank(kind))
 }
 
-// Markets are counted and not named, so that any number of them fits on the screen.
-fn deletion_notice(kind: Kind, name: Str, ticks: Size, new_blanks: Size) -> Text {
-  var notice = "Deleted {name}"
+fn builds_in_conflict(plan: Plan) -> Set<BuildNumber> {
+  Set.of(plan.build_numbers().filter(number => {
+    not obstacles.conflicting_kinds(plan.catalog, plan.markets_in([number])).is_empty()
+  }))
+}
+
+// Markets and builds are counted and not named, so that any number of them fits on the screen.
+fn deletion_notice(before: Plan, after: Plan, kind: Kind, name: Str) -> Text {
+  var notice = "Deleted {unicode.truncate(name, max_deleted_name_width)}"
+  ticks = before.tick_count(kind, name)
   if ticks > 0 {
     notice.add(", which {ticks.with_noun("market", "markets")} had ticked")
   }
 
   notice.add(". Press u to undo.")
+  new_blanks = blank_count(after, kind) - blank_count(before, kind)
   if new_blanks > 0 {
     markets = new_blanks.with_noun("market", "markets")
     notice.add("\nThe {kind.name} for {markets} is now unknown, which blocks approval.")
+  }
+
+  // A new blank can end one build's conflict as another's begins, so totals wouldn't show it.
+  new_conflicts = builds_in_conflict(after).difference(builds_in_conflict(before)).size
+  if new_conflicts > 0 {
+    builds = new_conflicts.with_noun("build now has", "builds now have")
+    notice.add("\n{builds} a conflict, which blocks approval.")
   }
 
   notice
