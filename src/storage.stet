@@ -113,7 +113,7 @@ pub fn ensure_saved(folder: Path, plan: Plan, edit own: OwnVersions, may_be_miss
   found = read_plan_file(folder)
   if found is none and may_be_missing { return }
   if found is some(contents) and holds(contents, plan) {
-    // A save that failed may have replaced the file, without making that last.
+    // A failed save may have replaced the file, but not synced it.
     if own.plans.size > 1 { io.sync_parent(plan_path(folder)) }
     return
   }

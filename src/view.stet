@@ -16,8 +16,7 @@ pub fn show(edit app: App) {
   with KeyHelp = key_help.Listed.new() { show_all(edit app) }
 }
 
-// Keeps Alt keys from the widgets, which take some of them for the plain key. Only those that edit
-// a prompt's text get through.
+// Of the Alt keys, only those that edit a prompt's text reach the widgets.
 //
 // Alt-Esc arrives as Esc twice, so Esc cancels only once no key has turned out to come with it.
 fn filter_keys(edit app: App) {

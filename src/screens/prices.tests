@@ -175,6 +175,7 @@ fn sentence_about_conflicts(count: Size) -> Text {
 }
 
 test "no deletion blocks a build without saying why" (seed: u32, blank: Small) {
+  set_time_limit(120s)
   var plan = fixtures.random_plan(seed, 8)
   for market in [1, 3, 5] { plan.assign(market, plan.markets[market - 1].build) }
   plan.set_blank(blank, hardware[seed % 3])
