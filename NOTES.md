@@ -33,6 +33,8 @@ None.
 - A new market starts in a build of its own. A move that causes a conflict is allowed, and shown.
 - A merged build takes the lowest of the numbers. A number isn't used again, unless the change that made it is undone.
 - Any change to a build's markets, volumes, chosen parts, costs or names needs a new approval. If it's changed back, the old approval counts again. A market that's deleted and typed in again goes to the end of its build, which can count as a change.
+- A part is known by its name and price. So one that's deleted, added again with both the same, and ticked as before, brings back an old approval.
+- The Mergers panel warns that a new approval will be needed whenever a merger includes an approved build, even if it puts back a build whose old approval counts again.
 - A blocked build is left out of the total and of the mergers, and both say so.
 - The Mergers screen may miss the best group of three or more. With 200 builds that can all share, its search takes some seconds after each change, or minutes if each accepts dozens of parts.
 - A market is free unless its build is approved now, or is blocked. No market joins or leaves such a build in a proposal, and the Best plan screen names it with the reason.
@@ -46,6 +48,7 @@ None.
 - An export has every build, stamped APPROVED, DRAFT or BLOCKED, and the time in UTC. It replaces the last export, and doesn't follow later changes: only `x` writes it.
 - Every screen shows EXPORT OUT OF DATE exactly while specifications.html differs from what `x` would write now, apart from its time. With no export there's no warning, and one that can't be read is out of date. `x` can't replace one that it may not read. Outside changes to it are noticed at the next start or `x`. The warning never hides NOT SAVED.
 - When a market or a part is added or renamed, its name has to differ from the other markets', or those of the other parts of its kind. Case doesn't count. Full-width letters, digits, punctuation and spaces (U+FF01 to U+FF60, and U+3000) count as the ordinary ones. U+00AD, U+200B to U+200F, U+2060 and U+FEFF are ignored, and a name that's then blank is refused.
+- Some names that look alike are still accepted: "TÜRKİYE" beside "Türkiye", names that differ by the kind of apostrophe, a no-break space or a doubled space, and a few that show as nothing, such as U+3164.
 - A name is stored as typed, less the spaces at its ends. It can't have control characters, which include U+200E and U+200F.
 - A saved plan's names need only differ by more than case, so one with names that look alike opens, and can be edited and saved. Renaming one of those needs a name that's distinct.
 - Deleting a plug, a heater or a label unticks it in every market. The message names it, says how many markets had it ticked if any did, and says that `u` undoes it. It names no markets or builds, and cuts a name short at 600 columns, so it always fits at 80 by 24.
