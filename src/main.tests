@@ -1,65 +1,27 @@
 // These tests run the real main on a simulated machine.
-import file_details
-import json
 import sim
 import tasks
-import extra/tui
 import server/scenarios {
   HostProcess, becomes_true, main_host, move_clock, read_file, remove_file, run_command,
-  set_disk_fault, start_command, write_file,
+  set_disk_fault, write_file,
 }
-import ./amounts { Price, cost_text }
+import ./amounts { cost_text }
 import ./catalog { Kind }
+import ./end_to_end/disk {
+  export_file, plan_file, sample_json, saved_plan, saved_setup_cost, unsaved_file,
+}
+import ./end_to_end/user {
+  Stop, open_plan, open_sample, press, press_slowly, quit, restart, screen, start, stop, two_copies,
+  warns_after,
+}
 import ./plan { Plan }
 import ./typist { Dialog, alt, backspace, clear, down, keys_to_delete }
 
-fn screen(program: HostProcess) -> Text {
-  var pane = tui.Pane.new(80, 24, 0)
-  _ = pane.push(program.terminal_output().bytes)
-  pane.frame(0).text()
-}
-
-// Types the keys, and waits for the screen to show the text.
-fn press(program: HostProcess, keys: Str, expected: Str) {
-  program.type_text(keys)
-  expect becomes_true(1s, () => screen(program).contains(expected))
-}
-
-fn open_plan() -> HostProcess {
-  program = start_command("kettle", has_terminal: true)
-  press(program, "2", "Setup of each build")
-  program
-}
-
-fn quit(program: HostProcess) -> Int? {
-  program.type_text("q")
-  program.wait_for_exit(5s)
-}
-
-table Stop  | exit_code: Int {
-  key_q     | 0
-  ctrl_c    | 130
-  terminate | 143
-  hang_up   | 129
-}
-
-fn stop(program: HostProcess, how: Stop) {
-  match how {
-    :key_q => program.type_text("q")
-    :ctrl_c => program.type_text("\x03")
-    :terminate => program.signal(:term)
-    :hang_up => program.signal(:hup)
-  }
-
-  _ = program.wait_for_exit(10s)
-}
-
-fn saved_setup_cost() -> Price? {
-  json.decode<Plan>(try read_file("kettle/plan.json")).catalog.setup_cost
-}
+// Runs the scene on a new machine that has the program installed.
+pub fn play(scene: fn()) { scenarios.run(main, autostart: false, scene) }
 
 test "a change is saved by the time it's shown, however the program ends" with scenarios {
-  scenarios.run(main, autostart: false, () => {
+  play(() => {
     first = open_plan()
     press(first, "\r500\r", "¥500.00")
     first.signal(each(:kill, :term))
@@ -73,7 +35,7 @@ test "a change is saved by the time it's shown, however the program ends" with s
 }
 
 test "a second copy is kept out until the first has quit" with scenarios {
-  scenarios.run(main, autostart: false, () => {
+  play(() => {
     first = open_plan()
     second = run_command("kettle")
     expect second.exit_code == 1 and second.stderr.contains("somebody else has this plan open")
@@ -83,11 +45,8 @@ test "a second copy is kept out until the first has quit" with scenarios {
 }
 
 test "of two copies that start at once, just one gets the plan" with scenarios {
-  scenarios.run(main, autostart: false, () => {
-    copies = [
-      start_command("kettle", has_terminal: true),
-      start_command("kettle", has_terminal: true),
-    ]
+  play(() => {
+    copies = [start(), start()]
     expect becomes_true(1s, () => copies.any(program => program.exit_code() == 1))
     winner =
       copies.first_where(program => program.exit_code() is none) else panic("both were kept out")
@@ -97,9 +56,9 @@ test "of two copies that start at once, just one gets the plan" with scenarios {
 }
 
 test "a copy that has lost its lock doesn't save over a colleague's work" with scenarios {
-  scenarios.run(main, autostart: false, () => {
+  play(() => {
     first = open_plan()
-    remove_file("kettle/.lock")  // as when the folder is renamed, or restored from a backup
+    disk.remove_lock()
     second = open_plan()
     press(second, "\r500\r", "¥500.00")
     expect quit(second) == 0
@@ -117,7 +76,7 @@ type Event = own_change | other_plan | half_edited_by_hand | deleted | put_back
 test "every change is saved, unless that would replace what somebody else wrote" (
   events: [Event; 6],
 ) with scenarios {
-  scenarios.run(main, autostart: false, () => {
+  play(() => {
     program = open_plan()
     var theirs: Text? = none, ours = storage.to_json(Plan.new()), is_waiting = false, entered = 0
     for event in events {
@@ -126,57 +85,57 @@ test "every change is saved, unless that would replace what somebody else wrote"
           (entered, is_waiting) = (entered + 1, true)
           press(program, "\r{clear}{entered}\r", "¥{entered}.00")
         }
-        :other_plan => theirs = storage.to_json(Plan.sample())
+        :other_plan => theirs = sample_json()
         :half_edited_by_hand => theirs = ours.replace(",", "")
         :deleted | :put_back => theirs = none
       }
 
-      if event is :deleted { remove_file("kettle/plan.json") }
-      if event is :put_back { write_file("kettle/plan.json", ours) }
-      if event is not :own_change and theirs is some(text) { write_file("kettle/plan.json", text) }
+      if event is :deleted { remove_file(plan_file) }
+      if event is :put_back { write_file(plan_file, ours) }
+      if event is not :own_change and theirs is some(text) { write_file(plan_file, text) }
 
       _ = tasks.sleep(retry_interval + 1s)
       if theirs is not none {
-        expect read_file("kettle/plan.json") == theirs
+        expect read_file(plan_file) == theirs
       } else if replace(edit is_waiting, false) {
         expect saved_setup_cost()?.units == entered * 10_000
-        ours = read_file("kettle/plan.json") else panic("it was just read")
+        ours = read_file(plan_file) else panic("it was just read")
       }
 
       expect screen(program).contains("NOT SAVED") == is_waiting
     }
 
     expect quit(program) == if is_waiting or theirs is not none { 1 } else { 0 }
-    if theirs is not none { expect read_file("kettle/plan.json") == theirs }
+    if theirs is not none { expect read_file(plan_file) == theirs }
   })
 }
 
 test "a failed save is shown, and tried again" with scenarios {
-  scenarios.run(main, autostart: false, () => {
+  play(() => {
     program = open_plan()
-    main_host().edit_disk(disk => disk.free_bytes = 0)
+    disk.fill()
     press(program, "\r500\r", "NOT SAVED")
-    main_host().edit_disk(disk => disk.free_bytes = 1 << 20)
+    disk.make_room()
     expect becomes_true(5s, () => not screen(program).contains("NOT SAVED"))
     expect saved_setup_cost() == 500 and quit(program) == 0
   })
 }
 
 test "a plan that can't be saved is printed at the end" with scenarios {
-  scenarios.run(main, autostart: false, () => {
+  play(() => {
     program = open_plan()
-    main_host().edit_disk(disk => disk.free_bytes = 0)
+    disk.fill()
     press(program, "\r500\r", "NOT SAVED")
     expect quit(program) == 1 and program.terminal_output().contains(`"setup_cost": 500`)
   })
 }
 
 test "a failed save is tried once more however the program is stopped" with scenarios {
-  scenarios.run(main, autostart: false, () => {
+  play(() => {
     program = open_plan()
-    main_host().edit_disk(disk => disk.free_bytes = 0)
+    disk.fill()
     press(program, "\r500\r", "NOT SAVED")
-    main_host().edit_disk(disk => disk.free_bytes = 1 << 20)
+    disk.make_room()
     how = each(Stop.all)
     stop(program, how)
     expect saved_setup_cost() == 500 and program.exit_code() == how.exit_code
@@ -185,9 +144,9 @@ test "a failed save is tried once more however the program is stopped" with scen
 }
 
 test "a plan that can't be saved is printed however the program is stopped" with scenarios {
-  scenarios.run(main, autostart: false, () => {
+  play(() => {
     program = open_plan()
-    main_host().edit_disk(disk => disk.free_bytes = 0)
+    disk.fill()
     press(program, "\r500\r", "NOT SAVED")
     stop(program, each(Stop.all))
     expect program.terminal_output().contains(`"setup_cost": 500`)
@@ -197,7 +156,7 @@ test "a plan that can't be saved is printed however the program is stopped" with
 }
 
 test "an undo is saved too" with scenarios {
-  scenarios.run(main, autostart: false, () => {
+  play(() => {
     program = open_plan()
     press(program, "\r500\r\r0\r", "¥5,000.00")
     press(program, "u", "¥500.00")
@@ -206,7 +165,7 @@ test "an undo is saved too" with scenarios {
 }
 
 test "a fault during a save leaves the old plan or the new one" with scenarios {
-  scenarios.run(main, autostart: false, () => {
+  play(() => {
     program = open_plan()
     press(program, "\r500\r", "¥500.00")
     simulate(() => {
@@ -220,60 +179,37 @@ test "a fault during a save leaves the old plan or the new one" with scenarios {
 }
 
 test "a file that isn't a plan is left alone" with scenarios {
-  scenarios.run(main, autostart: false, () => {
-    write_file("kettle/plan.json", "shopping list")
+  play(() => {
+    write_file(plan_file, "shopping list")
     ended = run_command("kettle")
     expect ended.exit_code == 1 and ended.stderr.contains("isn't a valid plan")
-    expect read_file("kettle/plan.json") == "shopping list"
+    expect read_file(plan_file) == "shopping list"
   })
 }
 
 test "it says so if there's no terminal" with scenarios {
-  scenarios.run(main, autostart: false, () => {
+  play(() => {
     ended = run_command("kettle")
     expect ended.exit_code == 1 and ended.stderr.contains("can't use the terminal")
   })
 }
 
 test "x exports the specifications, or says that it couldn't" with scenarios {
-  scenarios.run(main, autostart: false, () => {
+  play(() => {
     program = open_plan()
     press(program, "1syx", "Exported to kettle/specifications.html")
-    exported = read_file("kettle/specifications.html")
+    exported = read_file(export_file)
     expect exported is some(html) and html.count("<section>") == 9 and html.count("APPROVED") == 1
 
     press(program, "w", "Build 1: not approved")
-    main_host().edit_disk(disk => disk.free_bytes = 0)
+    disk.fill()
     press(program, "x", "NOT EXPORTED")
-    expect read_file("kettle/specifications.html") == exported and quit(program) == 0
+    expect read_file(export_file) == exported and quit(program) == 0
   })
 }
 
-const export_file = "kettle/specifications.html"
-
-// Germany is selected.
-fn open_sample() -> HostProcess {
-  program = open_plan()
-  press(program, "1s", "9 builds")
-  program
-}
-
-fn restart(program: HostProcess) -> HostProcess {
-  expect quit(program) == 0
-  next = start_command("kettle", has_terminal: true)
-  press(next, "", "1 Markets")
-  next
-}
-
-// Types the keys, and returns whether the export is then said to be out of date.
-fn warns_after(program: HostProcess, keys: Str) -> Bool {
-  program.type_text(keys)
-  _ = tasks.sleep(1s)
-  screen(program).contains("EXPORT OUT OF DATE")
-}
-
 test "an export is out of date while its approval is withdrawn" with scenarios {
-  scenarios.run(main, autostart: false, () => {
+  play(() => {
     first = open_sample()
     expect not warns_after(first, "y") and not warns_after(first, "x")
     exported = read_file(export_file)
@@ -290,7 +226,7 @@ test "an export is out of date while its approval is withdrawn" with scenarios {
 }
 
 test "only a change that shows on a sheet puts the export out of date" with scenarios {
-  scenarios.run(main, autostart: false, () => {
+  play(() => {
     program = open_sample()
     expect warns_after(program, "x2{down.repeat(5)}\r{clear}2.50\r")
     expect not warns_after(program, "\r{clear}2.40\r")
@@ -299,7 +235,7 @@ test "only a change that shows on a sheet puts the export out of date" with scen
 }
 
 test "an export is out of date once its build number has been taken back" with scenarios {
-  scenarios.run(main, autostart: false, () => {
+  play(() => {
     program = open_sample()
     press(program, "m\r", "Germany, in build 10")
     expect not warns_after(program, "x") and warns_after(program, "u")
@@ -315,8 +251,7 @@ fn without_times(html: Str) -> List<Text> {
 
 fn is_export_stale() -> Bool {
   found = read_file(export_file) else return false
-  plan = json.decode<Plan>(read_file("kettle/plan.json") else panic("the plan has been saved"))
-  without_times(found) != without_times(export.document(plan, Moment.epoch()).text())
+  without_times(found) != without_times(export.document(saved_plan(), Moment.epoch()).text())
 }
 
 // Each starts and ends on the Markets screen.
@@ -339,7 +274,7 @@ test "the warning shows exactly while the export differs from the plan" (
   rounds: [(ExportEvent, [Action; 3]); 2],
 ) with scenarios {
   set_time_limit(120s)
-  scenarios.run(main, autostart: false, () => {
+  play(() => {
     var program = restart(open_sample())  // so that undo can't take the sample away
     for (event, actions) in rounds {
       match event {
@@ -361,20 +296,20 @@ test "the warning shows exactly while the export differs from the plan" (
 }
 
 test "an export that can't be read is out of date" with scenarios {
-  scenarios.run(main, autostart: false, () => {
+  play(() => {
     program = open_sample()
     expect not warns_after(program, "x")
-    main_host().edit_disk(disk => disk.denied = [export_file])
+    disk.deny(export_file)
     expect warns_after(restart(program), "")
   })
 }
 
 test "after an export fails, the warning goes by what's in the file" with scenarios {
-  scenarios.run(main, autostart: false, () => {
+  play(() => {
     program = open_sample()
     expect warns_after(program, "xy")
     good_syncs = each(0, 1)  // The second sync comes after the file is replaced.
-    main_host().edit_disk(disk => disk.syncs_before_failure = good_syncs)
+    main_host().edit_disk(fake => fake.syncs_before_failure = good_syncs)
     press(program, "x", "NOT EXPORTED")
     expect is_export_stale() == (good_syncs == 0)
     expect warns_after(program, "") == is_export_stale()
@@ -382,50 +317,42 @@ test "after an export fails, the warning goes by what's in the file" with scenar
 }
 
 test "a change that can't be saved puts the export out of date too" with scenarios {
-  scenarios.run(main, autostart: false, () => {
+  play(() => {
     program = open_sample()
     expect not warns_after(program, "x")
-    main_host().edit_disk(disk => disk.free_bytes = 0)
+    disk.fill()
     for keys in ["y", "2", "3", "4", "5", "1m"] {
       expect warns_after(program, keys) and screen(program).contains("NOT SAVED")
     }
   })
 }
 
-// Build 1 is approved, and the first copy has lost its lock.
-fn two_copies() -> (HostProcess, HostProcess) {
-  first = open_sample()
-  press(first, "y", "Build 1: approved")
-  remove_file("kettle/.lock")
-  (first, open_plan())
-}
-
 test "a superseded copy doesn't bring back a withdrawn approval" with scenarios {
-  scenarios.run(main, autostart: false, () => {
+  play(() => {
     (first, second) = two_copies()
     press(second, "1wx", "Exported to")
-    theirs = (read_file("kettle/plan.json"), read_file(export_file))
+    theirs = (read_file(plan_file), read_file(export_file))
     press(first, "x", "NOT EXPORTED: somebody else has changed plan.json")
-    expect (read_file("kettle/plan.json"), read_file(export_file)) == theirs
+    expect (read_file(plan_file), read_file(export_file)) == theirs
   })
 }
 
 type PlanFile = untouched | reformatted | deleted | other_plan | half_edited | unreadable
 
 test "x exports exactly when plan.json is this copy's own, or is missing" with scenarios {
-  scenarios.run(main, autostart: false, () => {
+  play(() => {
     program = open_sample()
     if each(false, true) { write_file(export_file, "a colleague's export") }
     before = read_file(export_file)
-    ours = storage.to_json(Plan.sample())
+    ours = sample_json()
     state = each(PlanFile.all)
     match state {
       :untouched => {}
-      :reformatted => write_file("kettle/plan.json", ours.replace("\n", "\r\n"))
-      :deleted => remove_file("kettle/plan.json")
-      :other_plan => write_file("kettle/plan.json", ours.replace("25000", "26000"))
-      :half_edited => write_file("kettle/plan.json", ours.replace(",", ""))
-      :unreadable => main_host().edit_disk(disk => disk.denied = ["kettle/plan.json"])
+      :reformatted => write_file(plan_file, ours.replace("\n", "\r\n"))
+      :deleted => remove_file(plan_file)
+      :other_plan => write_file(plan_file, ours.replace("25000", "26000"))
+      :half_edited => write_file(plan_file, ours.replace(",", ""))
+      :unreadable => disk.deny(plan_file)
     }
 
     keys = each("x", "yx")  // with nothing to save, and with a change
@@ -433,7 +360,7 @@ test "x exports exactly when plan.json is this copy's own, or is missing" with s
       press(program, keys, "Exported to")
       expect read_file(export_file) is some(html) and html.count("<section>") == 9
     } else {
-      reason = if state is :unreadable { `"kettle/plan.json"` } else { "somebody else has changed" }
+      reason = if state is :unreadable { "\"{plan_file}\"" } else { "somebody else has changed" }
       press(program, keys, "NOT EXPORTED: {reason}")
       expect read_file(export_file) == before
     }
@@ -441,7 +368,7 @@ test "x exports exactly when plan.json is this copy's own, or is missing" with s
 }
 
 test "a copy that's superseded as it exports doesn't have the last word" with scenarios {
-  scenarios.run(main, autostart: false, () => {
+  play(() => {
     (first, second) = two_copies()
     set_disk_fault(:slow(300ms))
     first.type_text("x")
@@ -455,34 +382,28 @@ test "a copy that's superseded as it exports doesn't have the last word" with sc
 }
 
 test "work that can't be saved is kept in a file, which the next start names" with scenarios {
-  scenarios.run(main, autostart: false, () => {
+  play(() => {
     first = open_sample()
-    by_hand = storage.to_json(Plan.sample()).replace("25000", "26000")
-    write_file("kettle/plan.json", by_hand)
+    by_hand = sample_json().replace("25000", "26000")
+    write_file(plan_file, by_hand)
     press(first, "v{clear}190000\r", "NOT SAVED")
     stop(first, :hang_up)
-    expect first.exit_code() == 1 and read_file("kettle/plan.json") == by_hand
-    kept = storage.to_json(Plan.sample()).replace("180000", "190000")
-    expect read_file("kettle/unsaved-1.json") == kept
+    expect first.exit_code() == 1 and read_file(plan_file) == by_hand
+    kept = sample_json().replace("180000", "190000")
+    expect read_file(unsaved_file(1)) == kept
 
     write_file("other/plan.json", kept)
-    press(start_command("other", has_terminal: true), "", "Build 1: not approved, ¥3,276,400.00")
+    press(start("other"), "", "Build 1: not approved, ¥3,276,400.00")
 
-    second = start_command("kettle", has_terminal: true)
+    second = start()
     press(second, "", "Build 1: not approved, ¥3,141,760.00")
     expect screen(second).contains("unsaved-1.json")
-    write_file("kettle/plan.json", by_hand.replace("26000", "27000"))
+    write_file(plan_file, by_hand.replace("26000", "27000"))
     press(second, "y", "NOT SAVED")
     expect quit(second) == 1 and second.terminal_output().contains("unsaved-2.json")
-    expect read_file("kettle/unsaved-2.json") is some(text) and text.contains("26000")
-    expect read_file("kettle/unsaved-1.json") == kept
+    expect read_file(unsaved_file(2)) is some(text) and text.contains("26000")
+    expect read_file(unsaved_file(1)) == kept
   })
-}
-
-fn unsaved_file(number: Int) -> Text { "kettle/unsaved-{number}.json" }
-
-fn kept_setup_cost(number: Int) -> Price? {
-  json.decode<Plan>(try read_file(unsaved_file(number))).catalog.setup_cost
 }
 
 test "however it's stopped, unsaved work goes to the lowest free number, and no file is replaced" (
@@ -490,25 +411,23 @@ test "however it's stopped, unsaved work goes to the lowest free number, and no 
   is_unreadable: Bool,
   is_taken: [Bool; 3],
 ) with scenarios {
-  scenarios.run(main, autostart: false, () => {
+  play(() => {
     numbers: List<Int> = [1, 2, 3, 4]
     taken = numbers.filter(number => is_taken.get(number - 1) == true)
     for number in taken { write_file(unsaved_file(number), "earlier work") }
-    program = start_command("kettle", has_terminal: true)
+    program = start()
     press(program, "", "no markets yet")
     expect numbers.filter(number => screen(program).contains("unsaved-{number}.json")) == taken
 
-    write_file("kettle/plan.json", "half edited")
-    if is_unreadable {
-      main_host().edit_disk(disk => disk.denied = ["kettle/plan.json"])
-    }
+    write_file(plan_file, "half edited")
+    if is_unreadable { disk.deny(plan_file) }
 
     press(program, "2\r500\r", "NOT SAVED")
     stop(program, how)
     expect program.exit_code() == 1 and program.terminal_output().contains(`"setup_cost": 500`)
 
     free = numbers.filter(number => not taken.has(number))
-    expect kept_setup_cost(free[0]) == 500
+    expect saved_setup_cost(unsaved_file(free[0])) == 500
     expect program.terminal_output().contains(unsaved_file(free[0]))
     for number in free[1..] { expect read_file(unsaved_file(number)) is none }
     for number in taken { expect read_file(unsaved_file(number)) == "earlier work" }
@@ -516,35 +435,35 @@ test "however it's stopped, unsaved work goes to the lowest free number, and no 
 }
 
 test "two copies that are closed at once each keep their work" with scenarios {
-  scenarios.run(main, autostart: false, () => {
+  play(() => {
     (first, second) = two_copies()
-    write_file("kettle/plan.json", "half edited")
+    write_file(plan_file, "half edited")
     press(first, "2\r{clear}500\r", "NOT SAVED")
     press(second, "\r{clear}700\r", "NOT SAVED")
     set_disk_fault(:slow(300ms))
     first.signal(:hup)
     second.signal(:hup)
     expect first.wait_for_exit(10s) == 1 and second.wait_for_exit(10s) == 1
-    kept = (kept_setup_cost(1), kept_setup_cost(2))
+    kept = (saved_setup_cost(unsaved_file(1)), saved_setup_cost(unsaved_file(2)))
     expect kept == (500, 700) or kept == (700, 500)
   })
 }
 
 test "a signal doesn't cut short the keeping of unsaved work" with scenarios {
-  scenarios.run(main, autostart: false, () => {
+  play(() => {
     program = open_plan()
-    write_file("kettle/plan.json", "half edited")
+    write_file(plan_file, "half edited")
     press(program, "\r500\r", "NOT SAVED")
     set_disk_fault(:slow(300ms))
     program.type_text("q")
     _ = tasks.sleep(100ms)
     program.signal(each(:int, :term, :hup, :quit))
-    expect program.wait_for_exit(10s) == 1 and kept_setup_cost(1) == 500
+    expect program.wait_for_exit(10s) == 1 and saved_setup_cost(unsaved_file(1)) == 500
   })
 }
 
 test "5 searches in the background, and again after each change or undo" with scenarios {
-  scenarios.run(main, autostart: false, () => {
+  play(() => {
     program = open_sample()
     press(program, "5", "saves ¥77,190.00")
     press(program, "1{down}{down}y5", "8 builds: ¥17,119,300.00")
@@ -554,7 +473,7 @@ test "5 searches in the background, and again after each change or undo" with sc
 }
 
 test "an answer isn't shown if the plan changes as it arrives" with scenarios {
-  scenarios.run(main, autostart: false, () => {
+  play(() => {
     program = open_sample()
     program.type_text("{down}{down}y5")
     _ = tasks.sleep(each(0ms, 1ms, 49ms, 50ms, 51ms))
@@ -565,7 +484,7 @@ test "an answer isn't shown if the plan changes as it arrives" with scenarios {
 }
 
 test "the program can be stopped in any way while it says Searching" with scenarios {
-  scenarios.run(main, autostart: false, () => {
+  play(() => {
     program = open_sample()
     program.type_text("5")
     _ = tasks.sleep(10ms)
@@ -573,17 +492,17 @@ test "the program can be stopped in any way while it says Searching" with scenar
     how = each(Stop.all)
     stop(program, how)
     expect program.exit_code() == how.exit_code
-    expect read_file("kettle/plan.json") == storage.to_json(Plan.sample())
+    expect read_file(plan_file) == sample_json()
   })
 }
 
 test "a search that panics is reported, and the program carries on" with scenarios {
-  scenarios.run(main, autostart: false, () => {
+  play(() => {
     sim.allow_panics(1)
 
     // There are no numbers left for the builds of a split.
     last = `"next_build": ` + "{Int.max_value()}"
-    write_file("kettle/plan.json", storage.to_json(Plan.sample()).replace(`"next_build": 10`, last))
+    write_file(plan_file, sample_json().replace(`"next_build": 10`, last))
     program = open_plan()
     press(program, "1{down}{down}m\r5", "The search broke down")
     press(program, "u", "saves ¥77,190.00")
@@ -592,18 +511,18 @@ test "a search that panics is reported, and the program carries on" with scenari
 }
 
 test "taking a row puts the export out of date, and one u brings everything back" with scenarios {
-  scenarios.run(main, autostart: false, () => {
+  play(() => {
     program = open_sample()
     press(program, "5x", "Cheapest possible")
     expect warns_after(program, "\r") and screen(program).contains("No regrouping was found")
     expect screen(program).contains("─ 7 builds: ¥17,101,300.00")
     expect not warns_after(program, "u") and screen(program).count("saves") == 2
-    expect read_file("kettle/plan.json") == storage.to_json(Plan.sample())
+    expect read_file(plan_file) == sample_json()
   })
 }
 
 test "a row that splits builds gives out new numbers, which last past a restart" with scenarios {
-  scenarios.run(main, autostart: false, () => {
+  play(() => {
     program = open_sample()
     press(program, "{down}{down}m\r{down.repeat(6)}m{down.repeat(5)}\r", "7 builds: ¥17,408,990.00")
     press(program, "5", "7 builds: ¥17,101,300.00")
@@ -612,25 +531,20 @@ test "a row that splits builds gives out new numbers, which last past a restart"
       and screen(program).count("saves") == 3
     press(program, "\r", "Regrouped, which saves ¥307,690.00.")
     press(restart(program), "", "Germany, in build 10")
-    saved = json.decode<Plan>(read_file("kettle/plan.json") else panic("it was just opened"))
-    expect saved.markets.map(market => market.build) == [10, 10, 11, 11, 4, 4, 6, 12, 13, 9]
+    expect saved_plan().markets.map(market => market.build) == [10, 10, 11, 11, 4, 4, 6, 12, 13, 9]
   })
 }
 
 test "an Enter that's typed ahead takes no row" with scenarios {
-  scenarios.run(main, autostart: false, () => {
+  play(() => {
     program = open_sample()
     press(program, each("5\r", "5x\r", "y5u\r"), "Cheapest possible")
-    expect read_file("kettle/plan.json") == storage.to_json(Plan.sample())
+    expect read_file(plan_file) == sample_json()
   })
 }
 
-fn saved_plan() -> Plan {
-  json.decode<Plan>(read_file("kettle/plan.json") else panic("the plan has been saved"))
-}
-
 test "deleting a part in use puts the export out of date, and one u brings it back" with scenarios {
-  scenarios.run(main, autostart: false, () => {
+  play(() => {
     program = open_sample()
     expect warns_after(program, "x" + keys_to_delete(:label, "CE"))
     expect screen(program).contains("Deleted CE, which 5 markets had ticked. Press u to undo.")
@@ -642,12 +556,12 @@ test "deleting a part in use puts the export out of date, and one u brings it ba
     }
 
     expect not warns_after(program, "u") and screen(program).contains("9 builds: ¥17,178,490.00")
-    expect read_file("kettle/plan.json") == storage.to_json(Plan.sample())
+    expect read_file(plan_file) == sample_json()
   })
 }
 
 test "deleting a part that's ticked but not used keeps the approval and the export" with scenarios {
-  scenarios.run(main, autostart: false, () => {
+  play(() => {
     program = open_sample()
     approved = "Build 7: approved, ¥7,082,100.00"
     press(program, "{down.repeat(8)}m{down.repeat(6)}\ry", approved)
@@ -660,7 +574,7 @@ test "deleting a part that's ticked but not used keeps the approval and the expo
 }
 
 test "a plan opens again after a deletion, with another build's approval" with scenarios {
-  scenarios.run(main, autostart: false, () => {
+  play(() => {
     first = open_sample()
     press(first, "{down.repeat(6)}y" + keys_to_delete(:label, "CE"), "Deleted CE")
     second = restart(first)
@@ -674,7 +588,7 @@ test "a plan opens again after a deletion, with another build's approval" with s
 }
 
 test "a plan opens again when an approval names a part that's been deleted" with scenarios {
-  scenarios.run(main, autostart: false, () => {
+  play(() => {
     (kind, name, status) =
       each((Kind.label, "CE", "changed since approval"), (Kind.plug, "E/F", "blocked by a blank"))
     program = open_sample()
@@ -683,14 +597,8 @@ test "a plan opens again when an approval names a part that's been deleted" with
   })
 }
 
-// Types the keys, and pauses for long enough that the next ones don't come with them.
-fn press_slowly(program: HostProcess, keys: Str) {
-  program.type_text(keys)
-  _ = tasks.sleep(1s)
-}
-
 test "Alt keys leave a prompt open, and the plan behind it alone" with scenarios {
-  scenarios.run(main, autostart: false, () => {
+  play(() => {
     program = open_sample()
     press(program, "aNew Zeland", "New Zeland")
     for key in ["b", "y", "d", backspace] {
@@ -706,7 +614,7 @@ test "Alt keys leave a prompt open, and the plan behind it alone" with scenarios
 }
 
 test "Alt-Backspace takes back a word" with scenarios {
-  scenarios.run(main, autostart: false, () => {
+  play(() => {
     program = open_sample()
     press(program, "aSwedn{alt(backspace)}Sweden\r", "Kettles for Sweden")
     expect saved_plan().markets[..10] == Plan.sample().markets
@@ -714,7 +622,7 @@ test "Alt-Backspace takes back a word" with scenarios {
 }
 
 test "Alt keys aren't commands, and Esc alone still cancels" with scenarios {
-  scenarios.run(main, autostart: false, () => {
+  play(() => {
     program = open_sample()
     for key in ["d", "y", "x"] { press_slowly(program, alt(key)) }
     expect saved_plan() == Plan.sample() and read_file(export_file) is none
@@ -731,27 +639,26 @@ test "Alt keys aren't commands, and Esc alone still cancels" with scenarios {
 }
 
 test "every Alt key leaves every dialog open, and the plan alone" with scenarios {
-  scenarios.run(main, autostart: false, () => {
+  play(() => {
     program = open_sample()
     dialog = each(Dialog.all)
     press(program, dialog.keys, dialog.title)
-    saved = read_file("kettle/plan.json")
+    saved = read_file(plan_file)
     for key in typist.every_key() {
       press_slowly(program, alt(key))
-      expect screen(program).contains(dialog.title) and read_file("kettle/plan.json") == saved
+      expect screen(program).contains(dialog.title) and read_file(plan_file) == saved
     }
   })
 }
 
 test "outside a prompt, no Alt key does anything" with scenarios {
-  scenarios.run(main, autostart: false, () => {
+  play(() => {
     program = open_sample()
     press_slowly(program, each("{down}", "yx", "2{down}{down}", "3{down}", "4", "5", "m{down}"))
-    before = (program.terminal_output(), read_file("kettle/plan.json"), read_file(export_file))
+    before = (program.terminal_output(), read_file(plan_file), read_file(export_file))
     for key in typist.every_key() {
       press_slowly(program, alt(key))
-      expect (program.terminal_output(), read_file("kettle/plan.json"), read_file(export_file))
-        == before
+      expect (program.terminal_output(), read_file(plan_file), read_file(export_file)) == before
     }
 
     expect program.exit_code() is none
@@ -761,34 +668,34 @@ test "outside a prompt, no Alt key does anything" with scenarios {
 const raise_germany = "v{clear}200,000\r"
 
 test "a plan.json that's deleted is written again at the end" with scenarios {
-  scenarios.run(main, autostart: false, () => {
+  play(() => {
     var program = open_sample()
     press(program, raise_germany, "9 builds: ¥17,477,690.00")
     if each(false, true) { program = restart(program) }  // so that this run changes nothing
-    remove_file("kettle/plan.json")
+    remove_file(plan_file)
     how = each(Stop.key_q, Stop.hang_up)
     stop(program, how)
     expect program.exit_code() == how.exit_code
-    press(start_command("kettle", has_terminal: true), "", "9 builds: ¥17,477,690.00")
+    press(start(), "", "9 builds: ¥17,477,690.00")
   })
 }
 
 test "a run that began without a plan, and changed nothing, writes none" with scenarios {
-  scenarios.run(main, autostart: false, () => {
-    expect quit(open_plan()) == 0 and read_file("kettle/plan.json") is none
+  play(() => {
+    expect quit(open_plan()) == 0 and read_file(plan_file) is none
   })
 }
 
 test "work that an older copy has replaced is kept at the end" with scenarios {
-  scenarios.run(main, autostart: false, () => {
+  play(() => {
     program = open_sample()
-    older = read_file("kettle/plan.json") else panic("the sample has been saved")
+    older = read_file(plan_file) else panic("the sample has been saved")
     press(program, raise_germany, "9 builds: ¥17,477,690.00")
-    write_file("kettle/plan.json", older)
+    write_file(plan_file, older)
     expect quit(program) == 1 and program.terminal_output().contains(`"volume": 200000`)
     expect program.terminal_output().contains("unsaved-1.json")
     expect read_file(unsaved_file(1)) == older.replace("180000", "200000")
-    expect read_file("kettle/plan.json") == older
+    expect read_file(plan_file) == older
   })
 }
 
@@ -799,17 +706,15 @@ type History = nothing | opened_empty | opened_sample | changed | changed_back |
 fn run_with(history: History) -> (HostProcess, Plan) {
   var plan = Plan.sample()
   if history is :nothing | :opened_empty | :changed_back { plan = Plan.new() }
-  if history is :opened_empty | :opened_sample {
-    write_file("kettle/plan.json", storage.to_json(plan))
-  }
+  if history is :opened_empty | :opened_sample { write_file(plan_file, storage.to_json(plan)) }
 
   program = open_plan()
   if history is :changed | :changed_back | :failed_to_save { press(program, "1s", "9 builds") }
   if history is :changed_back { press(program, "u", "0 builds") }
   if history is :failed_to_save {
-    main_host().edit_disk(disk => disk.free_bytes = 0)
+    disk.fill()
     press(program, "y", "NOT SAVED")
-    main_host().edit_disk(disk => disk.free_bytes = 1 << 20)
+    disk.make_room()
     plan.approve(1)
   }
 
@@ -819,61 +724,55 @@ fn run_with(history: History) -> (HostProcess, Plan) {
 test "however a run ends, its plan is in plan.json, or else it's kept and the user is told"
     with scenarios {
   set_time_limit(120s)
-  scenarios.run(main, autostart: false, () => {
+  play(() => {
     (history, state, how) = (each(History.all), each(PlanFile.all), each(Stop.all))
     (program, plan) = run_with(history)
     ours = storage.to_json(plan)
     match state {
       :untouched => {}
-      :reformatted => write_file("kettle/plan.json", ours.replace("\n", "\r\n"))
-      :deleted => remove_file("kettle/plan.json")
-      :other_plan => write_file("kettle/plan.json", `{"next_build": 99}`)
-      :half_edited => write_file("kettle/plan.json", ours.replace(",", ""))
+      :reformatted => write_file(plan_file, ours.replace("\n", "\r\n"))
+      :deleted => remove_file(plan_file)
+      :other_plan => write_file(plan_file, `{"next_build": 99}`)
+      :half_edited => write_file(plan_file, ours.replace(",", ""))
       :unreadable => {
-        write_file("kettle/plan.json", ours)
-        main_host().edit_disk(disk => disk.denied = ["kettle/plan.json"])
+        write_file(plan_file, ours)
+        disk.deny(plan_file)
       }
     }
 
-    before = read_file("kettle/plan.json")
+    before = read_file(plan_file)
     stop(program, how)
     if state is :other_plan | :half_edited | :unreadable {
-      expect program.exit_code() == 1 and read_file("kettle/plan.json") == before
+      expect program.exit_code() == 1 and read_file(plan_file) == before
       expect read_file(unsaved_file(1)) == ours
       output = program.terminal_output()
       expect output.contains(unsaved_file(1)) and output.replace("\r", "").contains(ours)
     } else {
       expect program.exit_code() == how.exit_code and read_file(unsaved_file(1)) is none
       is_left_alone = state is :reformatted or history is :nothing
-      expect read_file("kettle/plan.json") == if is_left_alone { before } else { ours }
+      expect read_file(plan_file) == if is_left_alone { before } else { ours }
     }
   })
 }
 
-fn make_link(target: Path, at: Path) {
-  main_host().edit_disk(disk => with Fs, Disk, FileInfo, FileControl = edit disk {
-    file_details.make_symlink(target, at) catch e { panic("{e}") }
-  })
-}
-
 test "x is refused while specifications.html is a link" with scenarios {
-  scenarios.run(main, autostart: false, () => {
+  play(() => {
     program = open_sample()
-    sample = storage.to_json(Plan.sample())
+    sample = sample_json()
     write_file(unsaved_file(1), sample)
     target: Path = if each(true, false) { "plan.json" } else { "unsaved-1.json" }
-    make_link(target, "kettle/specifications.html")
+    disk.make_symlink(target, export_file)
     press(program, "x", "NOT EXPORTED: specifications.html is a symbolic link")
-    expect read_file("kettle/plan.json") == sample and read_file(unsaved_file(1)) == sample
-    expect quit(program) == 0 and read_file("kettle/plan.json") == sample
+    expect read_file(plan_file) == sample and read_file(unsaved_file(1)) == sample
+    expect quit(program) == 0 and read_file(plan_file) == sample
   })
 }
 
 test "x is refused while the plan is kept in specifications.html" with scenarios {
-  scenarios.run(main, autostart: false, () => {
-    sample = storage.to_json(Plan.sample())
+  play(() => {
+    sample = sample_json()
     write_file(export_file, sample)
-    make_link("specifications.html", "kettle/plan.json")
+    disk.make_symlink("specifications.html", plan_file)
     program = open_plan()
     press(program, "x", "NOT EXPORTED: plan.json is a link to specifications.html")
     expect quit(program) == 0 and read_file(export_file) == sample
