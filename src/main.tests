@@ -8,7 +8,7 @@ import server/scenarios {
 import ./amounts { cost_text }
 import ./catalog { Kind }
 import ./end_to_end/disk {
-  export_file, plan_file, sample_json, saved_plan, saved_setup_cost, unsaved_file,
+  Meddling, export_file, plan_file, sample_json, saved_plan, saved_setup_cost, unsaved_file,
 }
 import ./end_to_end/user {
   Stop, open_plan, open_sample, press, press_slowly, quit, restart, screen, start, stop, two_copies,
@@ -70,8 +70,7 @@ test "a copy that has lost its lock doesn't save over a colleague's work" with s
   })
 }
 
-// What can happen to plan.json while the program is open.
-type Event = own_change | other_plan | half_edited_by_hand | deleted | put_back
+type Event = own_change | outside(Meddling)
 
 test "every change is saved, unless that would replace what somebody else wrote" (
   events: [Event; 6],
@@ -85,14 +84,12 @@ test "every change is saved, unless that would replace what somebody else wrote"
           (entered, is_waiting) = (entered + 1, true)
           press(program, "\r{clear}{entered}\r", "¥{entered}.00")
         }
-        :other_plan => theirs = sample_json()
-        :half_edited_by_hand => theirs = ours.replace(",", "")
-        :deleted | :put_back => theirs = none
+        :outside(:untouched) => {}
+        :outside(meddling) => {
+          disk.meddle(meddling, ours)
+          theirs = if meddling.blocks_saving { read_file(plan_file) } else { none }
+        }
       }
-
-      if event is :deleted { remove_file(plan_file) }
-      if event is :put_back { write_file(plan_file, ours) }
-      if event is not :own_change and theirs is some(text) { write_file(plan_file, text) }
 
       _ = tasks.sleep(retry_interval + 1s)
       if theirs is not none {
@@ -337,30 +334,20 @@ test "a superseded copy doesn't bring back a withdrawn approval" with scenarios 
   })
 }
 
-type PlanFile = untouched | reformatted | deleted | other_plan | half_edited | unreadable
-
 test "x exports exactly when plan.json is this copy's own, or is missing" with scenarios {
   play(() => {
     program = open_sample()
     if each(false, true) { write_file(export_file, "a colleague's export") }
     before = read_file(export_file)
-    ours = sample_json()
-    state = each(PlanFile.all)
-    match state {
-      :untouched => {}
-      :reformatted => write_file(plan_file, ours.replace("\n", "\r\n"))
-      :deleted => remove_file(plan_file)
-      :other_plan => write_file(plan_file, ours.replace("25000", "26000"))
-      :half_edited => write_file(plan_file, ours.replace(",", ""))
-      :unreadable => disk.deny(plan_file)
-    }
+    meddling = each(Meddling.all)
+    disk.meddle(meddling, sample_json())
 
     keys = each("x", "yx")  // with nothing to save, and with a change
-    if state is :untouched | :reformatted | :deleted {
+    if not meddling.blocks_saving {
       press(program, keys, "Exported to")
       expect read_file(export_file) is some(html) and html.count("<section>") == 9
     } else {
-      reason = if state is :unreadable { "\"{plan_file}\"" } else { "somebody else has changed" }
+      reason = if meddling is :unreadable { "\"{plan_file}\"" } else { "somebody else has changed" }
       press(program, keys, "NOT EXPORTED: {reason}")
       expect read_file(export_file) == before
     }
@@ -725,31 +712,21 @@ test "however a run ends, its plan is in plan.json, or else it's kept and the us
     with scenarios {
   set_time_limit(120s)
   play(() => {
-    (history, state, how) = (each(History.all), each(PlanFile.all), each(Stop.all))
+    (history, meddling, how) = (each(History.all), each(Meddling.all), each(Stop.all))
     (program, plan) = run_with(history)
     ours = storage.to_json(plan)
-    match state {
-      :untouched => {}
-      :reformatted => write_file(plan_file, ours.replace("\n", "\r\n"))
-      :deleted => remove_file(plan_file)
-      :other_plan => write_file(plan_file, `{"next_build": 99}`)
-      :half_edited => write_file(plan_file, ours.replace(",", ""))
-      :unreadable => {
-        write_file(plan_file, ours)
-        disk.deny(plan_file)
-      }
-    }
+    disk.meddle(meddling, ours)
 
     before = read_file(plan_file)
     stop(program, how)
-    if state is :other_plan | :half_edited | :unreadable {
+    if meddling.blocks_saving {
       expect program.exit_code() == 1 and read_file(plan_file) == before
       expect read_file(unsaved_file(1)) == ours
       output = program.terminal_output()
       expect output.contains(unsaved_file(1)) and output.replace("\r", "").contains(ours)
     } else {
       expect program.exit_code() == how.exit_code and read_file(unsaved_file(1)) is none
-      is_left_alone = state is :reformatted or history is :nothing
+      is_left_alone = meddling is :reformatted or history is :nothing
       expect read_file(plan_file) == if is_left_alone { before } else { ours }
     }
   })

@@ -1,7 +1,7 @@
 // Reads and disturbs the plan's folder on the simulated machine.
 import file_details
 import json
-import server/scenarios { main_host, read_file, remove_file }
+import server/scenarios { main_host, read_file, remove_file, write_file }
 import /src/amounts { Price }
 import /src/plan { Plan }
 import /src/storage
@@ -32,4 +32,33 @@ pub fn make_symlink(target: Path, at: Path) {
   main_host().edit_disk(fake => with Fs, Disk, FileInfo, FileControl = edit fake {
     file_details.make_symlink(target, at) catch e { panic("{e}") }
   })
+}
+
+// What can happen to plan.json while the program is open, and whether the program then has to leave
+// the file alone.
+pub table Meddling | blocks_saving: Bool {
+  untouched        | false
+  put_back         | false
+  reformatted      | false
+  deleted          | false
+  other_volume     | true
+  other_numbering  | true
+  half_edited      | true
+  unreadable       | true
+}
+
+// `ours` is the program's own plan, as JSON. The other plans differ from the sample and from an
+// empty plan by just one figure.
+pub fn meddle(how: Meddling, ours: Str) {
+  match how {
+    :untouched => return
+    :put_back | :unreadable => write_file(plan_file, ours)
+    :reformatted => write_file(plan_file, ours.replace("\n", "\r\n"))
+    :deleted => remove_file(plan_file)
+    :other_volume => write_file(plan_file, sample_json().replace("25000", "26000"))
+    :other_numbering => write_file(plan_file, `{"next_build": 99}`)
+    :half_edited => write_file(plan_file, ours.replace(",", ""))
+  }
+
+  if how is :unreadable { deny(plan_file) } else { main_host().edit_disk(fake => fake.denied = []) }
 }
