@@ -2,11 +2,12 @@
 import sim
 import tasks
 import server/scenarios {
-  HostProcess, becomes_true, main_host, move_clock, read_file, remove_file, run_command,
-  set_disk_fault, write_file,
+  HostProcess, main_host, move_clock, read_file, remove_file, set_disk_fault, write_file,
 }
 import ./amounts { cost_text }
 import ./catalog { Kind }
+import ./plan { Plan }
+import ./typist { Dialog, alt, backspace, clear, down, keys_to_delete }
 import ./end_to_end/disk {
   Meddling, export_file, plan_file, sample_json, saved_plan, saved_setup_cost, unsaved_file,
 }
@@ -14,109 +15,12 @@ import ./end_to_end/user {
   Stop, open_plan, open_sample, press, press_slowly, quit, restart, screen, start, stop, two_copies,
   warns_after,
 }
-import ./plan { Plan }
-import ./typist { Dialog, alt, backspace, clear, down, keys_to_delete }
 
 // Runs the scene on a new machine that has the program installed.
 pub fn play(scene: fn()) { scenarios.run(main, autostart: false, scene) }
 
-test "a change is saved by the time it's shown, however the program ends" with scenarios {
-  play(() => {
-    first = open_plan()
-    press(first, "\r500\r", "¥500.00")
-    first.signal(each(:kill, :term))
-    _ = first.wait_for_exit(10s)
-
-    second = open_plan()
-    expect screen(second).contains("¥500.00")
-    second.type_text("\x03")
-    expect second.wait_for_exit(5s) == 130
-  })
-}
-
-test "a second copy is kept out until the first has quit" with scenarios {
-  play(() => {
-    first = open_plan()
-    second = run_command("kettle")
-    expect second.exit_code == 1 and second.stderr.contains("somebody else has this plan open")
-    expect quit(first) == 0
-    expect quit(open_plan()) == 0
-  })
-}
-
-test "of two copies that start at once, just one gets the plan" with scenarios {
-  play(() => {
-    copies = [start(), start()]
-    expect becomes_true(1s, () => copies.any(program => program.exit_code() == 1))
-    winner =
-      copies.first_where(program => program.exit_code() is none) else panic("both were kept out")
-    press(winner, "2\r500\r", "¥500.00")
-    expect quit(winner) == 0 and saved_setup_cost() == 500
-  })
-}
-
-test "a copy that has lost its lock doesn't save over a colleague's work" with scenarios {
-  play(() => {
-    first = open_plan()
-    disk.remove_lock()
-    second = open_plan()
-    press(second, "\r500\r", "¥500.00")
-    expect quit(second) == 0
-
-    press(first, "\r700\r", "¥700.00")
-    expect saved_setup_cost() == 500 and screen(first).contains("NOT SAVED")
-    expect quit(first) == 1 and first.terminal_output().contains(`"setup_cost": 700`)
-    expect saved_setup_cost() == 500
-  })
-}
-
-type Event = own_change | outside(Meddling)
-
-test "every change is saved, unless that would replace what somebody else wrote" (
-  events: [Event; 6],
-) with scenarios {
-  play(() => {
-    program = open_plan()
-    var theirs: Text? = none, ours = storage.to_json(Plan.new()), is_waiting = false, entered = 0
-    for event in events {
-      match event {
-        :own_change => {
-          (entered, is_waiting) = (entered + 1, true)
-          press(program, "\r{clear}{entered}\r", "¥{entered}.00")
-        }
-        :outside(:untouched) => {}
-        :outside(meddling) => {
-          disk.meddle(meddling, ours)
-          theirs = if meddling.blocks_saving { read_file(plan_file) } else { none }
-        }
-      }
-
-      _ = tasks.sleep(retry_interval + 1s)
-      if theirs is not none {
-        expect read_file(plan_file) == theirs
-      } else if replace(edit is_waiting, false) {
-        expect saved_setup_cost()?.units == entered * 10_000
-        ours = read_file(plan_file) else panic("it was just read")
-      }
-
-      expect screen(program).contains("NOT SAVED") == is_waiting
-    }
-
-    expect quit(program) == if is_waiting or theirs is not none { 1 } else { 0 }
-    if theirs is not none { expect read_file(plan_file) == theirs }
-  })
-}
-
-test "a failed save is shown, and tried again" with scenarios {
-  play(() => {
-    program = open_plan()
-    disk.fill()
-    press(program, "\r500\r", "NOT SAVED")
-    disk.make_room()
-    expect becomes_true(5s, () => not screen(program).contains("NOT SAVED"))
-    expect saved_setup_cost() == 500 and quit(program) == 0
-  })
-}
+// Waits for long enough that a failed save has been tried again.
+pub fn wait_for_retry() { _ = tasks.sleep(retry_interval + 1s) }
 
 test "a plan that can't be saved is printed at the end" with scenarios {
   play(() => {
@@ -149,45 +53,6 @@ test "a plan that can't be saved is printed however the program is stopped" with
     expect program.terminal_output().contains(`"setup_cost": 500`)
     expect program.exit_code() == 1
     expect read_file(unsaved_file(1)) is none and not program.terminal_output().contains("unsaved-")
-  })
-}
-
-test "an undo is saved too" with scenarios {
-  play(() => {
-    program = open_plan()
-    press(program, "\r500\r\r0\r", "¥5,000.00")
-    press(program, "u", "¥500.00")
-    expect saved_setup_cost() == 500 and quit(program) == 0
-  })
-}
-
-test "a fault during a save leaves the old plan or the new one" with scenarios {
-  play(() => {
-    program = open_plan()
-    press(program, "\r500\r", "¥500.00")
-    simulate(() => {
-      program.type_text("\r0\rq")
-      _ = tasks.sleep(10s)
-    })
-
-    saved = saved_setup_cost()
-    expect saved == 5000 or (saved == 500 and program.exit_code() != 0)
-  })
-}
-
-test "a file that isn't a plan is left alone" with scenarios {
-  play(() => {
-    write_file(plan_file, "shopping list")
-    ended = run_command("kettle")
-    expect ended.exit_code == 1 and ended.stderr.contains("isn't a valid plan")
-    expect read_file(plan_file) == "shopping list"
-  })
-}
-
-test "it says so if there's no terminal" with scenarios {
-  play(() => {
-    ended = run_command("kettle")
-    expect ended.exit_code == 1 and ended.stderr.contains("can't use the terminal")
   })
 }
 
