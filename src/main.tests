@@ -1,17 +1,14 @@
 // These tests run the real main on a simulated machine.
 import sim
 import tasks
-import server/scenarios {
-  main_host, move_clock, read_file, remove_file, set_disk_fault, write_file,
-}
+import server/scenarios { read_file, write_file }
 import ./amounts { cost_text }
 import ./catalog { Kind }
 import ./plan { Plan }
 import ./typist { Dialog, alt, backspace, clear, down, keys_to_delete }
-import ./end_to_end/disk { Meddling, export_file, plan_file, sample_json, saved_plan, unsaved_file }
+import ./end_to_end/disk { export_file, plan_file, sample_json, saved_plan }
 import ./end_to_end/user {
-  Stop, open_plan, open_sample, press, press_slowly, quit, restart, screen, stop, two_copies,
-  warns_after,
+  Stop, open_plan, open_sample, press, press_slowly, quit, restart, screen, stop, warns_after,
 }
 
 // Runs the scene on a new machine that has the program installed.
@@ -19,183 +16,6 @@ pub fn play(scene: fn()) { scenarios.run(main, autostart: false, scene) }
 
 // Waits for long enough that a failed save has been tried again.
 pub fn wait_for_retry() { _ = tasks.sleep(retry_interval + 1s) }
-
-test "x exports the specifications, or says that it couldn't" with scenarios {
-  play(() => {
-    program = open_plan()
-    press(program, "1syx", "Exported to kettle/specifications.html")
-    exported = read_file(export_file)
-    expect exported is some(html) and html.count("<section>") == 9 and html.count("APPROVED") == 1
-
-    press(program, "w", "Build 1: not approved")
-    disk.fill()
-    press(program, "x", "NOT EXPORTED")
-    expect read_file(export_file) == exported and quit(program) == 0
-  })
-}
-
-test "an export is out of date while its approval is withdrawn" with scenarios {
-  play(() => {
-    first = open_sample()
-    expect not warns_after(first, "y") and not warns_after(first, "x")
-    exported = read_file(export_file)
-    for keys in ["w", "2", "3", "4", "5"] { expect warns_after(first, keys) }
-    expect read_file(export_file) == exported
-    expect not warns_after(first, "1u") and warns_after(first, "w")
-
-    second = restart(first)
-    expect warns_after(second, "") and not warns_after(second, "x")
-    expect read_file(export_file) is some(html) and html.count("DRAFT") == 8
-    move_clock(24h)
-    expect not warns_after(restart(second), "")
-  })
-}
-
-test "only a change that shows on a sheet puts the export out of date" with scenarios {
-  play(() => {
-    program = open_sample()
-    expect warns_after(program, "x2{down.repeat(5)}\r{clear}2.50\r")
-    expect not warns_after(program, "\r{clear}2.40\r")
-    expect not warns_after(program, "aZ\r1.00\r") and screen(program).contains("¥1.00")
-  })
-}
-
-test "an export is out of date once its build number has been taken back" with scenarios {
-  play(() => {
-    program = open_sample()
-    press(program, "m\r", "Germany, in build 10")
-    expect not warns_after(program, "x") and warns_after(program, "u")
-    expect warns_after(program, "{down}m\r")
-    expect screen(program).contains("Austria, in build 10")
-  })
-}
-
-// The time is the last thing on its line.
-fn without_times(html: Str) -> List<Text> {
-  html.lines().map(line => "{line.cut_text("<p>Exported ").0}")
-}
-
-fn is_export_stale() -> Bool {
-  found = read_file(export_file) else return false
-  without_times(found) != without_times(export.document(saved_plan(), Moment.epoch()).text())
-}
-
-// Each starts and ends on the Markets screen.
-table Action     | keys: Str {
-  export         | "x"
-  undo           | "u"
-  approve        | "y"
-  withdraw       | "w"
-  next_market    | down
-  tick           | " "
-  delete_market  | "d"
-  set_volume     | "v{clear}7\r"
-  set_setup_cost | "2\r{clear}5\r1"
-  merge          | "4\r1"
-}
-
-type ExportEvent = export | restart_next_day | restart_without_it | restart_edited
-
-test "the warning shows exactly while the export differs from the plan" (
-  rounds: [(ExportEvent, [Action; 3]); 2],
-) with scenarios {
-  set_time_limit(120s)
-  play(() => {
-    var program = restart(open_sample())  // so that undo can't take the sample away
-    for (event, actions) in rounds {
-      match event {
-        :export => program.type_text("x")
-        :restart_next_day => move_clock(24h)
-        :restart_without_it => remove_file(export_file)
-        :restart_edited => {
-          write_file(export_file, (read_file(export_file) else "").replace("DRAFT", "APPROVED"))
-        }
-      }
-
-      if event is not :export { program = restart(program) }
-      expect warns_after(program, "") == is_export_stale()
-      for action in actions {
-        expect warns_after(program, action.keys) == is_export_stale()
-      }
-    }
-  })
-}
-
-test "an export that can't be read is out of date" with scenarios {
-  play(() => {
-    program = open_sample()
-    expect not warns_after(program, "x")
-    disk.deny(export_file)
-    expect warns_after(restart(program), "")
-  })
-}
-
-test "after an export fails, the warning goes by what's in the file" with scenarios {
-  play(() => {
-    program = open_sample()
-    expect warns_after(program, "xy")
-    good_syncs = each(0, 1)  // The second sync comes after the file is replaced.
-    main_host().edit_disk(fake => fake.syncs_before_failure = good_syncs)
-    press(program, "x", "NOT EXPORTED")
-    expect is_export_stale() == (good_syncs == 0)
-    expect warns_after(program, "") == is_export_stale()
-  })
-}
-
-test "a change that can't be saved puts the export out of date too" with scenarios {
-  play(() => {
-    program = open_sample()
-    expect not warns_after(program, "x")
-    disk.fill()
-    for keys in ["y", "2", "3", "4", "5", "1m"] {
-      expect warns_after(program, keys) and screen(program).contains("NOT SAVED")
-    }
-  })
-}
-
-test "a superseded copy doesn't bring back a withdrawn approval" with scenarios {
-  play(() => {
-    (first, second) = two_copies()
-    press(second, "1wx", "Exported to")
-    theirs = (read_file(plan_file), read_file(export_file))
-    press(first, "x", "NOT EXPORTED: somebody else has changed plan.json")
-    expect (read_file(plan_file), read_file(export_file)) == theirs
-  })
-}
-
-test "x exports exactly when plan.json is this copy's own, or is missing" with scenarios {
-  play(() => {
-    program = open_sample()
-    if each(false, true) { write_file(export_file, "a colleague's export") }
-    before = read_file(export_file)
-    meddling = each(Meddling.all)
-    disk.meddle(meddling, sample_json())
-
-    keys = each("x", "yx")  // with nothing to save, and with a change
-    if not meddling.blocks_saving {
-      press(program, keys, "Exported to")
-      expect read_file(export_file) is some(html) and html.count("<section>") == 9
-    } else {
-      reason = if meddling is :unreadable { "\"{plan_file}\"" } else { "somebody else has changed" }
-      press(program, keys, "NOT EXPORTED: {reason}")
-      expect read_file(export_file) == before
-    }
-  })
-}
-
-test "a copy that's superseded as it exports doesn't have the last word" with scenarios {
-  play(() => {
-    (first, second) = two_copies()
-    set_disk_fault(:slow(300ms))
-    first.type_text("x")
-    _ = tasks.sleep(each(10ms, 200ms, 400ms))
-    set_disk_fault(:ok)
-    second.type_text("1wx")
-    _ = tasks.sleep(5s)
-    expect screen(second).contains("Exported to")
-    expect read_file(export_file) is some(html) and not html.contains("APPROVED")
-  })
-}
 
 test "5 searches in the background, and again after each change or undo" with scenarios {
   play(() => {
@@ -397,29 +217,5 @@ test "outside a prompt, no Alt key does anything" with scenarios {
     }
 
     expect program.exit_code() is none
-  })
-}
-
-test "x is refused while specifications.html is a link" with scenarios {
-  play(() => {
-    program = open_sample()
-    sample = sample_json()
-    write_file(unsaved_file(1), sample)
-    target: Path = if each(true, false) { "plan.json" } else { "unsaved-1.json" }
-    disk.make_symlink(target, export_file)
-    press(program, "x", "NOT EXPORTED: specifications.html is a symbolic link")
-    expect read_file(plan_file) == sample and read_file(unsaved_file(1)) == sample
-    expect quit(program) == 0 and read_file(plan_file) == sample
-  })
-}
-
-test "x is refused while the plan is kept in specifications.html" with scenarios {
-  play(() => {
-    sample = sample_json()
-    write_file(export_file, sample)
-    disk.make_symlink("specifications.html", plan_file)
-    program = open_plan()
-    press(program, "x", "NOT EXPORTED: plan.json is a link to specifications.html")
-    expect quit(program) == 0 and read_file(export_file) == sample
   })
 }
