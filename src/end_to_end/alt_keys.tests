@@ -4,13 +4,23 @@ import /src/main { play }
 import /src/plan { Plan }
 import /src/typist { Dialog, alt, backspace, clear, down }
 import ./disk { export_file, plan_file, saved_plan }
-import ./user { open_sample, press, press_slowly, screen }
+import ./user { open_sample, open_saved_sample, press, press_slowly, screen }
 
 test "Alt-Backspace takes back a word" with scenarios {
   play(() => {
     program = open_sample()
     press(program, "aSwedn{alt(backspace)}Sweden\r", "Kettles for Sweden")
     expect saved_plan().markets[..10] == Plan.sample().markets
+  })
+}
+
+test "Alt-B and Alt-F move by a word, and Alt-D deletes one" with scenarios {
+  play(() => {
+    program = open_saved_sample()
+    press(program, "aNew Zeland{alt("b")}{alt("d")}Zealand", "New Zealand")
+    press(program, "\x01{alt("f")}er\r", "Kettles for Newer Zealand")
+    added = saved_plan().markets[10..].map(market => (market.name, market.build))
+    expect added == [("Newer Zealand", 10)]
   })
 }
 

@@ -1,5 +1,6 @@
 // Reads and disturbs the plan's folder on the simulated machine.
 import file_details
+import io
 import json
 import server/scenarios { main_host, read_file, remove_file, write_file }
 import /src/amounts { Price }
@@ -29,9 +30,19 @@ pub fn deny(file: Str) { main_host().edit_disk(fake => fake.denied = [file]) }
 pub fn remove_lock() { remove_file("kettle/.lock") }
 
 pub fn make_symlink(target: Path, at: Path) {
-  main_host().edit_disk(fake => with Fs, Disk, FileInfo, FileControl = edit fake {
-    file_details.make_symlink(target, at) catch e { panic("{e}") }
-  })
+  main_host().run_function(() => file_details.make_symlink(target, at) catch e { panic("{e}") })
+}
+
+pub fn make_hard_link(target: Path, at: Path) {
+  main_host().run_function(() => file_details.make_hard_link(target, at) catch e { panic("{e}") })
+}
+
+pub fn rename(from: Path, to: Path) {
+  main_host().run_function(() => io.rename(from, to) catch e { panic("{e}") })
+}
+
+pub fn names_in(folder: Path) -> List<Text> {
+  main_host().run_function(() => io.list_names(folder) catch e { panic("{e}") })
 }
 
 // What can happen to plan.json while the program is open, and whether the program then has to leave

@@ -3,9 +3,9 @@ import server/scenarios { read_file }
 import /src/amounts { cost_text }
 import /src/catalog { Kind }
 import /src/main { play }
-import /src/typist { down, keys_to_delete }
+import /src/typist { clear, down, keys_to_delete, right }
 import ./disk { plan_file, sample_json, saved_plan }
-import ./user { open_sample, press, restart, screen, warns_after }
+import ./user { open_sample, open_saved_sample, press, press_slowly, restart, screen, warns_after }
 
 test "deleting a part in use puts the export out of date, and one u brings it back" with scenarios {
   play(() => {
@@ -58,5 +58,38 @@ test "a plan opens again when an approval names a part that's been deleted" with
     program = open_sample()
     press(program, "y" + keys_to_delete(kind, name), "Deleted {name}")
     press(restart(program), "", "Build 1: {status}")
+  })
+}
+
+test "a part that's deleted, added again and ticked as before brings back an approval"
+    with scenarios {
+  play(() => {
+    program = open_saved_sample()
+    press(program, "y" + keys_to_delete(:label, "CE") + "aCE\r0.08\r", "¥0.08")
+    press_slowly(program, "1{right.repeat(11)} ")  // The new CE is the last label.
+    expect screen(program).contains("Build 1: changed since approval, ¥3,136,025.00")
+    expect saved_plan().markets[0].lists(:label, "CE")
+    press(program, "{down} ", "Build 1: approved, ¥3,126,800.00")
+    expect screen(program).contains("9 builds: ¥17,185,600.00")
+  })
+}
+
+test "a withdrawn approval stays withdrawn when its build is changed back" with scenarios {
+  play(() => {
+    first = open_saved_sample()
+    press(first, "yv{clear}200,000\r", "Build 1: changed since approval")
+    press(first, "wv{clear}180,000\r", "Build 1: not approved, ¥3,126,800.00")
+    second = restart(first)
+    press(second, "u", "There's nothing to undo.")
+    expect screen(second).contains("Build 1: not approved, ¥3,126,800.00")
+  })
+}
+
+test "with no setup cost, a build of its own adds nothing" with scenarios {
+  play(() => {
+    program = open_saved_sample()
+    press(program, "2\r{clear}0\r1m", "Move Germany to")
+    expect screen(program).words().list().join(" ").contains("A new build of its own adds ¥0.00")
+    press(program, "\r", "10 builds: ¥16,698,490.00 + 1 unknown")
   })
 }

@@ -3,7 +3,7 @@ import tasks
 import server/scenarios { read_file, set_disk_fault, write_file }
 import /src/main { play }
 import ./disk { Meddling, export_file, plan_file, sample_json, unsaved_file }
-import ./user { open_plan, open_sample, press, quit, screen, two_copies }
+import ./user { open_plan, open_sample, open_saved_sample, press, quit, screen, two_copies }
 
 test "x exports the specifications, or says that it couldn't" with scenarios {
   play(() => {
@@ -84,5 +84,15 @@ test "x is refused while the plan is kept in specifications.html" with scenarios
     program = open_plan()
     press(program, "x", "NOT EXPORTED: plan.json is a link to specifications.html")
     expect quit(program) == 0 and read_file(export_file) == sample
+  })
+}
+
+test "a hard link to plan.json doesn't stop x, and the plan keeps its contents" with scenarios {
+  play(() => {
+    program = open_saved_sample()
+    disk.make_hard_link(plan_file, export_file)
+    press(program, "x", "Exported to")
+    expect read_file(export_file) is some(html) and html.count("<section>") == 9
+    expect quit(program) == 0 and read_file(plan_file) == sample_json()
   })
 }

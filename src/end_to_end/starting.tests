@@ -4,6 +4,14 @@ import /src/main { play }
 import ./disk { plan_file, saved_setup_cost }
 import ./user { open_plan, press, quit, start }
 
+test "it asks for a folder, and makes no file without one" with scenarios {
+  play(() => {
+    before = disk.names_in(".")
+    ended = run_command("")
+    expect ended.exit_code == 2 and ended.stderr.contains("FOLDER") and disk.names_in(".") == before
+  })
+}
+
 test "it says so if there's no terminal" with scenarios {
   play(() => {
     ended = run_command("kettle")

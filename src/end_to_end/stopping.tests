@@ -7,7 +7,8 @@ import /src/storage
 import /src/typist { clear }
 import ./disk { Meddling, plan_file, sample_json, saved_setup_cost, unsaved_file }
 import ./user {
-  Stop, open_plan, open_sample, press, quit, restart, screen, start, stop, two_copies,
+  Stop, open_plan, open_sample, open_saved_sample, press, quit, restart, screen, start, stop,
+  two_copies,
 }
 
 const raise_germany = "v{clear}200,000\r"
@@ -84,6 +85,19 @@ test "a plan that can't be saved is printed however the program is stopped" with
     expect program.terminal_output().contains(`"setup_cost": 500`)
     expect program.exit_code() == 1
     expect read_file(unsaved_file(1)) is none and not program.terminal_output().contains("unsaved-")
+  })
+}
+
+test "if the folder has been renamed, the plan is only printed" with scenarios {
+  play(() => {
+    program = open_saved_sample()
+    disk.rename("kettle", "moved")
+    expect quit(program) == 1
+    output = program.terminal_output().replace("\r", "")
+    expect output.contains(sample_json()) and output.contains("can't save the plan")
+    expect not output.contains("unsaved-") and not disk.names_in(".").has("kettle")
+    expect read_file("moved/plan.json") == sample_json()
+      and read_file("moved/unsaved-1.json") is none
   })
 }
 

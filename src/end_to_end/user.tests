@@ -1,7 +1,7 @@
 // Starts the program on the simulated machine, types into it, reads its screen and stops it.
 import tasks
 import extra/tui
-import server/scenarios { HostProcess, becomes_true, start_command }
+import server/scenarios { HostProcess, becomes_true, start_command, write_file }
 import ./disk
 
 pub fn start(folder: Str = "kettle") -> HostProcess { start_command(folder, has_terminal: true) }
@@ -41,6 +41,14 @@ pub fn open_plan() -> HostProcess {
 pub fn open_sample() -> HostProcess {
   program = open_plan()
   press(program, "1s", "9 builds")
+  program
+}
+
+// The same, but the run begins with the sample in plan.json, and so has changed nothing.
+pub fn open_saved_sample() -> HostProcess {
+  write_file(disk.plan_file, disk.sample_json())
+  program = start()
+  press(program, "", "Germany, in build 1")
   program
 }
 
