@@ -59,7 +59,7 @@ pub fn type_into(plan: Plan, keys: Str, size: (Int, Int) = (80, 24)) -> Outcome 
   Outcome { app, screen }
 }
 
-fn render(edit session: ui.Session, edit app: App) -> Text {
+pub fn render(edit session: ui.Session, edit app: App) -> Text {
   session.render((edit provider) => with ui.View = edit provider { view.show(edit app) }).text()
 }
 

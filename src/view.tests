@@ -6,7 +6,7 @@ import ./obstacles
 import ./plan { Plan }
 import ./sample
 import ./specification { specify }
-import ./typist { Dialog, alt, clear, down, on_sample, right, type_into }
+import ./typist { Dialog, alt, clear, down, on_sample, render, right, type_into }
 
 test "the total says how many builds it leaves out" {
   expect on_sample("").screen.contains("9 builds: ¥17,178,490.00 + 1 unknown")
@@ -32,9 +32,9 @@ test "whatever is pressed, the plan stays sound, and undo brings back the first 
     events = session.active_events() + [:key(:escape, :plain)]
     session.send_event(events[choice % events.size])
     if app.screen is :best_plan and app.search is :pending { typist.finish_search(edit app) }
-    _ = session.render((edit provider) => with ui.View = edit provider { show(edit app) })
+    _ = render(edit session, edit app)
     session.advance(1s)
-    _ = session.render((edit provider) => with ui.View = edit provider { show(edit app) })
+    _ = render(edit session, edit app)
     expect app.plan.find_damage() is none
   }
 
@@ -109,7 +109,7 @@ test "a long explanation leaves room for the table and for a failed save" {
 
   var app = App.new(plan), session = ui.Session.new((80, 24))
   app.save_error = "the disk is full"
-  screen = session.render((edit provider) => with ui.View = edit provider { show(edit app) }).text()
+  screen = render(edit session, edit app)
   expect screen.contains("Belgium    20,000") and screen.contains("NOT SAVED")
   expect screen.contains("…│")
 }
@@ -118,7 +118,7 @@ fn with_failed_save(screen: Screen, found: LastExport, size: (Int, Int)) -> Text
   var app = App.new(Plan.sample()), session = ui.Session.new(size)
   (app.screen, app.save_error) = (screen, "the disk is full")
   app.set_last_export(found)
-  session.render((edit provider) => with ui.View = edit provider { show(edit app) }).text()
+  render(edit session, edit app)
 }
 
 test "a stale export shows on a small screen too, and takes no room from a failed save" {

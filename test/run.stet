@@ -6,15 +6,13 @@ import settings
 import tasks
 import extra/tui
 
-// Plays the program's output on `screen`, which is a terminal emulator, until that shows `text`.
-fn wait_for(terminal: net.Conn, edit screen: tui.Pane, text: Str) {
-  while not screen.frame(0).text().contains(text) {
-    output = tasks.limit_waits(60s, () => terminal.next()) catch _ { none }
-    _ = screen.push(output else panic("it didn't show {text}, but {screen.frame(0).text()}"))
-  }
-}
+const plan_file: Path = "kettle/plan.json"
 
-fn start() -> exec.Child {
+// The running program, its terminal, and an emulator that plays its output.
+type Window { child: exec.Child, terminal: net.ConnId, screen: tui.Pane }
+
+// Starts the program, and waits for its first screen.
+fn Window.open() -> Window {
   program = settings.program("PROGRAM") else panic("PROGRAM isn't set")
   options = exec.Start {
     input: :terminal,
@@ -25,89 +23,119 @@ fn start() -> exec.Child {
   }
 
   :started(child) = exec.start("{program} kettle", options) else panic("it didn't start")
-  child
+  terminal = Exec.stream(child, :input) else panic("it has no terminal")
+  var window = Window { child, terminal, screen: tui.Pane.new(80, 24, 0) }
+  window.wait_for("1 Markets")
+  window
+}
+
+fn Window.text(self) -> Text { @screen.frame(0).text() }
+
+fn Window.type_keys(self, keys: Str) { @terminal.add(keys.bytes) }
+
+fn Window.wait_for(edit self, expected: Str) {
+  while not @text().contains(expected) {
+    output = tasks.limit_waits(60s, () => @terminal.next()) catch _ { none }
+    _ = @screen.push(output else panic("it didn't show {expected}, but {@text()}"))
+  }
+}
+
+// Presses q, and checks that the program ends cleanly.
+fn Window.quit(take self) {
+  @type_keys("q")
+
+  // Read to the end, since it can't end while the terminal's buffer is full.
+  while tasks.limit_waits(10s, () => @terminal.next()) is some(output) { _ = @screen.push(output) }
+  if @text().contains("1 Markets") { panic("it didn't put the terminal back") }
+  if exec.wait_for_end(@child) is not :exited(0) { panic("it didn't end cleanly") }
+}
+
+// Closes the terminal, and returns the program's exit code if it has one.
+fn Window.close(take self) -> Int? {
+  Window { child, terminal, .. } = take self
+  Net.close(terminal)
+  if exec.wait_for_end(child) is :exited(code) { code } else { none }
 }
 
 // Each step is some keys to type, and the text that has to appear after them.
 fn run_session(steps: [(Str, Str)]) {
-  child = start()
-  terminal = Exec.stream(child, :input) else panic("it has no terminal")
-  var screen = tui.Pane.new(80, 24, 0)
-  wait_for(terminal, edit screen, "1 Markets")
+  var window = Window.open()
   for (keys, expected) in steps {
-    terminal.add(keys.bytes)
-    wait_for(terminal, edit screen, expected)
+    window.type_keys(keys)
+    window.wait_for(expected)
   }
 
-  terminal.add("q".bytes)
-
-  // Read to the end, since it can't end while the terminal's buffer is full.
-  while tasks.limit_waits(10s, () => terminal.next()) is some(output) { _ = screen.push(output) }
-  if screen.frame(0).text().contains("1 Markets") { panic("it didn't put the terminal back") }
-  if not exec.wait_for_end(child) is :exited(0) { panic("it didn't end cleanly") }
+  window.quit()
 }
 
 // A real window that closes also makes every print fail, which a simulated signal doesn't.
 fn close_window_on_unsaved_work(last_keys: Str) {
-  child = start()
-  terminal = Exec.stream(child, :input) else panic("it has no terminal")
-  var screen = tui.Pane.new(80, 24, 0)
-  wait_for(terminal, edit screen, "1 Markets")
-  io.save("kettle/plan.json", "half edited")
-  terminal.add("v\x15190000\r".bytes)
-  wait_for(terminal, edit screen, "NOT SAVED")
-  terminal.add(last_keys.bytes)
+  var window = Window.open()
+  io.save(plan_file, "half edited")
+  window.type_keys("v\x15190000\r")
+  window.wait_for("NOT SAVED")
+  window.type_keys(last_keys)
   _ = tasks.sleep(500ms)
-  Net.close(terminal)
-  if not exec.wait_for_end(child) is :exited(1) { panic("it didn't exit with 1") }
+  if window.close() != 1 { panic("it didn't exit with 1") }
   if not io.read_text("kettle/unsaved-1.json").contains("190000") { panic("the work was lost") }
   io.remove("kettle/unsaved-1.json")
 }
 
 fn close_window_on_deleted_plan() {
-  saved = io.read_text("kettle/plan.json")
-  child = start()
-  terminal = Exec.stream(child, :input) else panic("it has no terminal")
-  var screen = tui.Pane.new(80, 24, 0)
-  wait_for(terminal, edit screen, "1 Markets")
-  io.remove("kettle/plan.json")
-  Net.close(terminal)
-  _ = exec.wait_for_end(child)
-  if io.read_text("kettle/plan.json") != saved { panic("another plan came back") }
+  saved = io.read_text(plan_file)
+  window = Window.open()
+  io.remove(plan_file)
+  _ = window.close()
+  if io.read_text(plan_file) != saved { panic("another plan came back") }
+}
+
+// Parts with one price, whose names are the prefix and a number from 0.
+data Parts { prefix: Text, count: Size, price: Text }
+
+fn Parts.json(self) -> Text {
+  List.filled_by(@count, index => "\{\"name\":\"{@prefix}{index}\",\"price\":{@price}}").join(",")
+}
+
+// A plan whose markets can all share, each in a build of its own. The plugs, the heaters and the
+// labels are each `hardware`, of which every market accepts the last few. The markets take turns
+// with the languages. `market` gives the name and the volume at each position.
+fn world(
+  count: Size,
+  hardware: Parts,
+  accepted: Size,
+  languages: Parts,
+  market: fn(Size) -> (Text, Int),
+) -> Text {
+  ticks =
+    List.filled_by(accepted, index => "\"{hardware.prefix}{hardware.count - 1 - index}\"").join(",")
+  markets = List.filled_by(count, index => {
+    (name, volume) = market(index)
+    language = "\"{languages.prefix}{index % languages.count}\""
+    """
+      \{"name":"{name}","build":{index + 1},"volume":{volume},"requirements":
+      \{"plug":[{ticks}],"heater":[{ticks}],"label":[{ticks}],"language":[{language}]}}
+      """
+  })
+
+  parts = hardware.json()
+  """
+    \{"next_build":{count + 1},"markets":[{markets.join(",")}],"catalog":\{"setup_cost":60000,"parts":
+    \{"plug":[{parts}],"heater":[{parts}],"label":[{parts}],"language":[{languages.json()}]}}}
+    """
 }
 
 // A market for every country in the world, any of which can share, which is the search's worst
 // case. The more parts they accept, the longer it takes.
 fn whole_world(accepted: Size) -> Text {
-  ticks = List.filled_by(accepted, index => "\"p{49 - index}\"").join(",")
-  parts = List.filled_by(50, index => "\{\"name\":\"p{index}\",\"price\":0.01}").join(",")
-  markets = List
-    .filled_by(250, index => """
-      \{"name":"Country {index}","build":{index + 1},"volume":1000,"requirements":
-      \{"plug":[{ticks}],"heater":[{ticks}],"label":[{ticks}],"language":["p{index % 50}"]}}
-      """)
-    .join(",")
-  """
-    \{"next_build":251,"markets":[{markets}],"catalog":\{"setup_cost":60000,"parts":
-    \{"plug":[{parts}],"heater":[{parts}],"label":[{parts}],"language":[{parts}]}}}
-    """
+  parts = Parts { prefix: "p", count: 50, price: "0.01" }
+  world(250, parts, accepted, parts, index => ("Country {index}", 1000))
 }
 
-// Markets that can all share, with graded volumes and a language each.
+// Markets with graded volumes and a language each.
 fn graded_world(count: Size, accepted: Size) -> Text {
-  ticks = List.filled_by(accepted, index => "\"p{index}\"").join(",")
-  parts = List.filled_by(accepted, index => "\{\"name\":\"p{index}\",\"price\":5}").join(",")
-  languages = List.filled_by(count, index => "\{\"name\":\"L{index}\",\"price\":0.2}").join(",")
-  markets = List
-    .filled_by(count, index => """
-      \{"name":"M{index + 1}","build":{index + 1},"volume":{(index + 1) * 5000},"requirements":
-      \{"plug":[{ticks}],"heater":[{ticks}],"label":[{ticks}],"language":["L{index}"]}}
-      """)
-    .join(",")
-  """
-    \{"next_build":{count + 1},"markets":[{markets}],"catalog":\{"setup_cost":60000,"parts":
-    \{"plug":[{parts}],"heater":[{parts}],"label":[{parts}],"language":[{languages}]}}}
-    """
+  hardware = Parts { prefix: "p", count: accepted, price: "5" }
+  languages = Parts { prefix: "L", count, price: "0.2" }
+  world(count, hardware, accepted, languages, index => ("M{index + 1}", (index + 1) * 5000))
 }
 
 fn must_take_under<E>(limit: Duration, work: fn() fails E) {
@@ -119,29 +147,24 @@ fn must_take_under<E>(limit: Duration, work: fn() fails E) {
 
 // A simulated search takes no time, so only a real one can show that it holds nothing up.
 fn interrupt_search(closes_window: Bool) {
-  before = io.read_text("kettle/plan.json")
-  child = start()
-  terminal = Exec.stream(child, :input) else panic("it has no terminal")
-  var screen = tui.Pane.new(80, 24, 0)
-  wait_for(terminal, edit screen, "1 Markets")
+  before = io.read_text(plan_file)
+  var window = Window.open()
   for (key, expected) in [("5", "Searching"), ("1", "Volume"), ("5", "Searching")] {
-    terminal.add(key.bytes)
-    must_take_under(1s, () => wait_for(terminal, edit screen, expected))
+    window.type_keys(key)
+    must_take_under(1s, () => window.wait_for(expected))
     _ = tasks.sleep(100ms)
   }
 
   asked = Clock.monotonic()
   if closes_window {
-    Net.close(terminal)
+    _ = window.close()
   } else {
-    terminal.add("\rq".bytes)
-    while tasks.limit_waits(10s, () => terminal.next()) is not none {}
+    window.type_keys("\r")
+    window.quit()
   }
 
-  ending = exec.wait_for_end(child)
   if Clock.monotonic() - asked > 1s { panic("the search held up the end") }
-  if not closes_window and ending is not :exited(0) { panic("it didn't end cleanly") }
-  if io.read_text("kettle/plan.json") != before { panic("the plan changed") }
+  if io.read_text(plan_file) != before { panic("the plan changed") }
 }
 
 fn main() {
@@ -159,7 +182,7 @@ fn main() {
   close_window_on_deleted_plan()
   close_window_on_unsaved_work("2")
 
-  io.save("kettle/plan.json", whole_world(accepted: 1))
+  io.save(plan_file, whole_world(accepted: 1))
   run_session([
     ("x", "Exported"),
     ("3", "can share"),
@@ -172,7 +195,7 @@ fn main() {
     ("2", "EXPORT OUT OF DATE"),
   ])
 
-  io.save("kettle/plan.json", whole_world(accepted: 50))
+  io.save(plan_file, whole_world(accepted: 50))
   run_session([("2\x1b[B\x1b[Bd", "Deleted p0, which 250 markets had ticked. Press u to undo.")])
   run_session([("1", "Plug p1, heater p0")])
 
@@ -184,18 +207,18 @@ fn main() {
   ])
 
   // This time the window closes during a search for mergers that takes many seconds.
-  io.save("kettle/plan.json", whole_world(accepted: 10))
+  io.save(plan_file, whole_world(accepted: 10))
   close_window_on_unsaved_work("4")
 
-  io.save("kettle/plan.json", graded_world(60, accepted: 5))
+  io.save(plan_file, graded_world(60, accepted: 5))
   must_take_under(10s, () => run_session([("5", "Best found"), ("\r", "Regrouped")]))
 
   // The search of 500 markets takes many seconds, even on a fast machine.
   for count in [250, 500] {
-    io.save("kettle/plan.json", graded_world(count, accepted: 1))
+    io.save(plan_file, graded_world(count, accepted: 1))
     for closes_window in [false, true] { interrupt_search(closes_window) }
   }
 
-  io.save("kettle/plan.json", whole_world(accepted: 50))
+  io.save(plan_file, whole_world(accepted: 50))
   close_window_on_unsaved_work("5")
 }
