@@ -75,6 +75,23 @@ test "a plan that this copy was refused isn't its own when a colleague saves the
   expect save_export(".", export.document(approved, Moment.epoch()), own) fails ChangedElsewhere {}
 }
 
+test "a colleague's copy of this very plan stops an export, but not a save" {
+  var own = OwnVersions.new(Plan.new())
+  io.save("plan.json", to_json(Plan.sample()))
+  document = export.document(Plan.sample(), Moment.epoch())
+  expect save_export(".", document, own) fails ChangedElsewhere {}
+
+  save(".", Plan.sample(), edit own)
+  expect io.read_text(save_export(".", document, own)) == document.text()
+}
+
+test "a plan that's already saved isn't written or synced at the end" {
+  var own = OwnVersions.new(each(Plan.new(), Plan.sample()))
+  io.save("plan.json", to_json(Plan.sample()))
+  (Fs.syncs_before_failure, Fs.free_bytes) = (0, 0)
+  expect ensure_saved(".", Plan.sample(), edit own, may_be_missing: false) succeeds
+}
+
 type Version = Int where 0 <= it <= 3
 
 fn plan_of(version: Version) -> Plan {
@@ -248,4 +265,18 @@ test "an export works again once its link is removed" {
   expect save_export(".", document, own) fails Linked.export_is_link
   io.remove("specifications.html")
   expect io.read_text(save_export(".", document, own)) == document.text()
+}
+
+test "an unsaved file's link stops an export only if it leads to a plan" {
+  (document, own) = (export.document(Plan.new(), Moment.epoch()), OwnVersions.new(Plan.new()))
+  file_details.make_symlink("specifications.html", "unsaved-1.json")
+  io.save("specifications.html", "an old export")
+  expect io.read_text(save_export(".", document, own)) == document.text()
+
+  io.save("specifications.html", to_json(Plan.sample()))
+  expect save_export(".", document, own) fails Linked.link_to_export("unsaved-1.json")
+
+  // A superseded copy is told that first.
+  io.save("plan.json", to_json(Plan.sample()))
+  expect save_export(".", document, own) fails ChangedElsewhere {}
 }
