@@ -11,7 +11,6 @@ import unix { SignalKind }
 import extra/term_ui as ui
 import ./app { App }
 import ./background { Searcher }
-import ./export
 import ./mergers
 import ./plan { Plan }
 import ./proposals
@@ -56,7 +55,7 @@ fn export_if_wanted(folder: Path, edit app: App) {
   if not replace(edit app.wants_export, false) { return }
 
   app.notice = {
-    path = storage.save_export(folder, export.document(app.plan, Clock.now()), app.own_versions)
+    path = storage.save_export(folder, app.plan, Clock.now(), app.own_versions)
     "Exported to {path.display()}"
   } catch e {
     "NOT EXPORTED: {e}"

@@ -2,7 +2,6 @@
 import file_details
 import io
 import json
-import markup
 import system
 import ./export { LastExport }
 import ./plan { Plan, has_issued_numbers }
@@ -56,22 +55,49 @@ fn damaged(detail: Str) -> Unusable {
 
 pub fn to_json(plan: Plan) -> Text { json.pretty(json.encode(plan)) + "\n" }
 
-// What this run may have left in plan.json: the plan that it last loaded or saved, and those that
-// it has begun to write since, because a save can fail after it has replaced the file.
-pub type OwnVersions { plans: List<Frozen<Plan>> }
+// What this run may have left in plan.json.
+pub type OwnVersions {
+  // The plan that it last loaded or saved.
+  saved: Frozen<Plan>,
+  // The other plans that it has begun to write since. A save can fail after replacing the file.
+  half_saved: List<Frozen<Plan>> = [],
+}
 
-pub fn OwnVersions.new(loaded: Plan) -> OwnVersions { OwnVersions { plans: [Frozen.of(loaded)] } }
+pub fn OwnVersions.new(saved: Plan) -> OwnVersions { OwnVersions { saved: Frozen.of(saved) } }
+
+fn OwnVersions.has(self, plan: Plan) -> Bool {
+  @saved.value == plan or @half_saved.any(version => version.value == plan)
+}
+
+// What's in plan.json, compared with the plan that this run holds, and what that allows.
+//
+// Somebody else's copy of this very plan may be saved over, since that loses nothing, and the file
+// is then this run's own. Until then it allows no export, which goes only by who wrote the file.
+table PlanFile | has_this_plan: Bool | allows_save: Bool | allows_export: Bool {
+  missing      | false               | true              | true
+  own_same     | true                | true              | true
+  own_earlier  | false               | true              | true
+  their_same   | true                | true              | false
+  their_other  | false               | false             | false
+}
+
+// Layout doesn't count. A file that isn't a plan at all is somebody else's.
+fn identify(contents: [u8]?, plan: Plan, own: OwnVersions) -> PlanFile {
+  claim (result is :missing) == (contents is none)
+  claim result.has_this_plan == (contents is some(bytes) and plan_in(bytes) == plan)
+
+  found = plan_in(contents else return :missing) else return :their_other
+  match (own.has(found), found == plan) {
+    (true, true) => :own_same
+    (true, false) => :own_earlier
+    (false, true) => :their_same
+    (false, false) => :their_other
+  }
+}
 
 fn plan_in(contents: [u8]) -> Plan? {
   json.decode_saved<Plan>(contents) catch _ { none }
 }
-
-fn OwnVersions.has(self, contents: [u8]) -> Bool {
-  found = plan_in(contents) else return false
-  @plans.any(plan => plan.value == found)
-}
-
-fn holds(contents: [u8], plan: Plan) -> Bool { plan_in(contents) == plan }
 
 pub data ChangedElsewhere {}
 
@@ -90,11 +116,8 @@ pub fn save(folder: Path, plan: Plan, edit own: OwnVersions) {
   claim if succeeds { io.update returned _ }
 
   io.update(plan_path(folder), wait: longest_wait, found => {
-    if found is some(contents) and not own.has(contents) and not holds(contents, plan) {
-      fail ChangedElsewhere {}
-    }
-
-    own.plans.push_unique(Frozen.of(plan))
+    if not identify(found, plan, own).allows_save { fail ChangedElsewhere {} }
+    if not own.has(plan) { own.half_saved.push(Frozen.of(plan)) }
     to_json(plan).into_bytes()
   })
 
@@ -106,15 +129,15 @@ pub fn save(folder: Path, plan: Plan, edit own: OwnVersions) {
 pub fn ensure_saved(folder: Path, plan: Plan, edit own: OwnVersions, may_be_missing: Bool) {
   claim if succeeds {
     save(folder, plan) returned _
-      or holds(_, plan) returned true
+      or identify(_, plan) returned :own_same | :their_same
       or (may_be_missing and read_plan_file(folder) returned none)
   }
 
-  found = read_plan_file(folder)
-  if found is none and may_be_missing { return }
-  if found is some(contents) and holds(contents, plan) {
-    // A failed save may have replaced the file, but not synced it.
-    if own.plans.size > 1 { io.sync_parent(plan_path(folder)) }
+  found = identify(read_plan_file(folder), plan, own)
+  if found is :missing and may_be_missing { return }
+  if found.has_this_plan {
+    // A save that failed part way may have replaced the file, but not synced it.
+    if not own.half_saved.is_empty() { io.sync_parent(plan_path(folder)) }
     return
   }
 
@@ -163,11 +186,6 @@ pub fn load_export(folder: Path) -> LastExport {
   :undated(Frozen.of(export.undated(html)))
 }
 
-fn check_not_superseded(folder: Path, own: OwnVersions) {
-  contents = read_plan_file(folder) else return
-  if not own.has(contents) { fail ChangedElsewhere {} }
-}
-
 // An export would write through a link, and replace another file.
 pub type Linked = export_is_link | link_to_export(name: Text)
 
@@ -206,11 +224,12 @@ fn check_not_unsaved_work(folder: Path) {
 
 // Returns where the document went. Updates take turns, so a copy that supersedes this one just
 // after the check still gets to export last.
-pub fn save_export(folder: Path, document: Html, own: OwnVersions) -> Path {
+pub fn save_export(folder: Path, plan: Plan, now: Moment, own: OwnVersions) -> Path {
+  document = export.document(plan, now)
   path = export_path(folder)
   check_links(folder)
   io.update(path, wait: longest_wait, found => {
-    check_not_superseded(folder, own)
+    if not identify(read_plan_file(folder), plan, own).allows_export { fail ChangedElsewhere {} }
     if found is some(contents) and plan_in(contents) is not none { check_not_unsaved_work(folder) }
     copy document.text().bytes
   })

@@ -2,6 +2,11 @@ import system { FakeDisk }
 
 with Fs, Disk, FileInfo, FileControl = FakeDisk.new()
 
+fn expect_export(plan: Plan, own: OwnVersions) {
+  path = save_export(".", plan, Moment.epoch(), own)
+  expect io.read_text(path) == export.document(plan, Moment.epoch()).text()
+}
+
 test "a new folder has no plan" {
   _lock = lock("kettle")
   expect load("kettle") is none
@@ -72,17 +77,16 @@ test "a plan that this copy was refused isn't its own when a colleague saves the
 
   io.save("plan.json", to_json(Plan.sample()))
   expect save(".", approved, edit own) fails ChangedElsewhere {}
-  expect save_export(".", export.document(approved, Moment.epoch()), own) fails ChangedElsewhere {}
+  expect save_export(".", approved, Moment.epoch(), own) fails ChangedElsewhere {}
 }
 
 test "a colleague's copy of this very plan stops an export, but not a save" {
   var own = OwnVersions.new(Plan.new())
   io.save("plan.json", to_json(Plan.sample()))
-  document = export.document(Plan.sample(), Moment.epoch())
-  expect save_export(".", document, own) fails ChangedElsewhere {}
+  expect save_export(".", Plan.sample(), Moment.epoch(), own) fails ChangedElsewhere {}
 
   save(".", Plan.sample(), edit own)
-  expect io.read_text(save_export(".", document, own)) == document.text()
+  expect_export(Plan.sample(), own)
 }
 
 test "a plan that's already saved isn't written or synced at the end" {
@@ -237,7 +241,7 @@ test "however the folder's files are linked, an export changes no file but its o
 
   before = Name.all.map(name => contents_of(name))
   is_exported = {
-    _ = save_export(".", export.document(Plan.new(), Moment.epoch()), OwnVersions.new(Plan.new()))
+    _ = save_export(".", Plan.new(), Moment.epoch(), OwnVersions.new(Plan.new()))
     true
   } catch _ {
     false
@@ -260,23 +264,25 @@ test "however the folder's files are linked, an export changes no file but its o
 }
 
 test "an export works again once its link is removed" {
-  (document, own) = (export.document(Plan.new(), Moment.epoch()), OwnVersions.new(Plan.new()))
+  own = OwnVersions.new(Plan.new())
   file_details.make_symlink("plan.json", "specifications.html")
-  expect save_export(".", document, own) fails Linked.export_is_link
+  expect save_export(".", Plan.new(), Moment.epoch(), own) fails Linked.export_is_link
   io.remove("specifications.html")
-  expect io.read_text(save_export(".", document, own)) == document.text()
+  expect_export(Plan.new(), own)
 }
 
 test "an unsaved file's link stops an export only if it leads to a plan" {
-  (document, own) = (export.document(Plan.new(), Moment.epoch()), OwnVersions.new(Plan.new()))
+  own = OwnVersions.new(Plan.new())
   file_details.make_symlink("specifications.html", "unsaved-1.json")
   io.save("specifications.html", "an old export")
-  expect io.read_text(save_export(".", document, own)) == document.text()
+  expect_export(Plan.new(), own)
 
   io.save("specifications.html", to_json(Plan.sample()))
-  expect save_export(".", document, own) fails Linked.link_to_export("unsaved-1.json")
+  expect save_export(".", Plan.new(), Moment.epoch(), own) fails Linked.link_to_export(
+    "unsaved-1.json"
+  )
 
   // A superseded copy is told that first.
   io.save("plan.json", to_json(Plan.sample()))
-  expect save_export(".", document, own) fails ChangedElsewhere {}
+  expect save_export(".", Plan.new(), Moment.epoch(), own) fails ChangedElsewhere {}
 }
