@@ -205,34 +205,42 @@ fn links_to(link: Path, target: Path) -> Bool {
   io.is_same_file(link, target) catch io.Error { reason: :invalid, .. } { false }  // a loop
 }
 
-fn check_links(folder: Path) {
+// As `io.update` of the export, but it fails if a symbolic link would let that replace another
+// file.
+fn update_export<E>(folder: Path, contents: readonly fn() -> List<u8> fails E) {
   (plan, path) = (plan_path(folder), export_path(folder))
-  if is_link(path) { fail Linked.export_is_link }
 
-  // The export mustn't take the place of a missing plan either.
+  // These come before the update, which would follow the link. The export mustn't take the place of
+  // a missing plan either.
+  if is_link(path) { fail Linked.export_is_link }
   is_broken = is_link(plan) and io.stat(plan) is none
   if links_to(plan, path) or (is_broken and io.is_within(file_details.resolve_link(plan), path)) {
     fail Linked.link_to_export("plan.json")
   }
-}
 
-fn check_not_unsaved_work(folder: Path) {
-  for name in list_unsaved(folder) {
-    if links_to("{folder}/{name}", export_path(folder)) { fail Linked.link_to_export(name) }
-  }
+  io.update(path, wait: longest_wait, found => {
+    replacement = contents()
+
+    // Nothing is ever saved through an unsaved file's link, so that matters only if it leads to a
+    // plan now. An ordinary export therefore works even in a folder that can't be listed.
+    if found is some(replaced) and plan_in(replaced) is not none {
+      for name in list_unsaved(folder) {
+        if links_to("{folder}/{name}", path) { fail Linked.link_to_export(name) }
+      }
+    }
+
+    replacement
+  })
 }
 
 // Returns where the document went. Updates take turns, so a copy that supersedes this one just
 // after the check still gets to export last.
 pub fn save_export(folder: Path, plan: Plan, now: Moment, own: OwnVersions) -> Path {
   document = export.document(plan, now)
-  path = export_path(folder)
-  check_links(folder)
-  io.update(path, wait: longest_wait, found => {
+  update_export(folder, () => {
     if not identify(read_plan_file(folder), plan, own).allows_export { fail ChangedElsewhere {} }
-    if found is some(contents) and plan_in(contents) is not none { check_not_unsaved_work(folder) }
     copy document.text().bytes
   })
 
-  path
+  export_path(folder)
 }
