@@ -28,8 +28,9 @@ pub type App {
   found_mergers: Frozen<List<Merger>>? = none,
   pub readonly search: Search = :pending,
   pub readonly is_unsaved: Bool = false,
-  // Whether this run has changed the plan, even if that's been saved or undone since.
-  pub readonly has_changed: Bool = false,
+  // Whether plan.json has to exist at the end. It does if the run began with one, or has changed
+  // the plan, even if that's been undone since.
+  pub readonly needs_file: Bool,
   pub own_versions: OwnVersions,
   pub save_error: Text? = none,
   pub wants_export: Bool = false,
@@ -65,10 +66,17 @@ pub type App {
   }
 
   claim every method {
-    if old @has_changed or @plan != old @plan { @has_changed }
+    if old @needs_file or @plan != old @plan { @needs_file }
   }
 
-pub fn App.new(take plan: Plan) -> App { App { own_versions: OwnVersions.new(plan), plan } }
+// `loaded` is none if there's no plan.json yet.
+pub fn App.new(take loaded: Plan?) -> App {
+  claim result.needs_file == (loaded is not none)
+
+  needs_file = loaded is not none
+  plan = loaded else Plan.new()
+  App { own_versions: OwnVersions.new(plan), needs_file, plan }
+}
 
 // Makes one step that can be undone. If `apply` fails, the plan stays as it was.
 pub fn App.change<E>(edit self, apply: fn(edit Plan) fails E) {
@@ -121,7 +129,7 @@ fn App.set_plan(edit self, take plan: Plan) {
   @plan = plan
   @found_mergers = none
   (@search, @proposal_row) = (:pending, 0)
-  (@is_unsaved, @has_changed) = (true, true)
+  (@is_unsaved, @needs_file) = (true, true)
   @is_export_stale = @last_export.is_stale(@plan)
   @market = min(@market, max(@plan.markets.size - 1, 0))
 }

@@ -102,15 +102,14 @@ fn unsaved_notice(folder: Path) -> Text {
 }
 
 // If the save fails, this keeps the plan in another file if it can, and returns the error to show.
-fn last_save(folder: Path, edit app: App, had_file: Bool) -> LogLine? {
+fn last_save(folder: Path, edit app: App) -> LogLine? {
   claim if result is none {
-    storage.ensure_saved(folder, app.plan, _, not had_file and not app.has_changed) returned _
+    storage.ensure_saved(folder, app.plan, _, app.needs_file) returned _
   } else {
     storage.keep_unsaved(folder, app.plan) called
   }
 
-  may_be_missing = not had_file and not app.has_changed
-  storage.ensure_saved(folder, app.plan, edit app.own_versions, may_be_missing) catch e {
+  storage.ensure_saved(folder, app.plan, edit app.own_versions, app.needs_file) catch e {
     path = storage.keep_unsaved(folder, app.plan) catch _ {
       return "can't save the plan, so it's printed above: {e}"
     }
@@ -131,15 +130,13 @@ fn main() -> u8 {
   _lock = storage.lock(folder) catch e { return io.report(1, "variants: {e.reason}") }
   loaded = storage.load(folder) catch e { return io.report(1, "variants: {e.reason}") }
 
-  had_file = loaded is not none
-  var app = App.new(loaded else Plan.new())
+  var app = App.new(loaded)
   app.set_last_export(storage.load_export(folder))
   app.notice = unsaved_notice(folder)
   (exit_code, received) = edit_plan(folder, edit app)
 
   // The window may be closed just after `q`, while this is still writing.
-  error =
-    sockets.ignore_signals([:int, :term, :hup, :quit], () => last_save(folder, edit app, had_file))
+  error = sockets.ignore_signals([:int, :term, :hup, :quit], () => last_save(folder, edit app))
   if error is some(message) {
     Console.print(storage.to_json(app.plan))
     return io.report(1, "variants: {message}")

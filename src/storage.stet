@@ -126,15 +126,15 @@ pub fn save(folder: Path, plan: Plan, edit own: OwnVersions) {
 
 // Saves the plan unless plan.json already holds it, in any layout. The file is read afresh, since
 // it may have been deleted or replaced after the last save.
-pub fn ensure_saved(folder: Path, plan: Plan, edit own: OwnVersions, may_be_missing: Bool) {
+pub fn ensure_saved(folder: Path, plan: Plan, edit own: OwnVersions, needs_file: Bool) {
   claim if succeeds {
     save(folder, plan) returned _
       or identify(_, plan) returned :own_same | :their_same
-      or (may_be_missing and read_plan_file(folder) returned none)
+      or (not needs_file and read_plan_file(folder) returned none)
   }
 
   found = identify(read_plan_file(folder), plan, own)
-  if found is :missing and may_be_missing { return }
+  if found is :missing and not needs_file { return }
   if found.has_this_plan {
     // A save that failed part way may have replaced the file, but not synced it.
     if not own.half_saved.is_empty() { io.sync_parent(plan_path(folder)) }

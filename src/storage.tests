@@ -42,16 +42,16 @@ test "a plan that a failed save left in the file counts as saved only once it wi
   Fs.syncs_before_failure = 1
   expect save(".", Plan.sample(), edit own) fails io.Error { .. }
   expect load(".") == Plan.sample()
-  expect ensure_saved(".", Plan.sample(), edit own, may_be_missing: false) fails io.Error { .. }
+  expect ensure_saved(".", Plan.sample(), edit own, needs_file: true) fails io.Error { .. }
 
   (Fs.syncs_before_failure, Fs.free_bytes) = (none, 0)
-  ensure_saved(".", Plan.sample(), edit own, may_be_missing: false)
+  ensure_saved(".", Plan.sample(), edit own, needs_file: true)
 }
 
 test "a named pipe in place of plan.json is refused, and not waited for" {
   var own = OwnVersions.new(Plan.new())
   file_details.make_pipe("plan.json", 0o600)
-  expect ensure_saved(".", Plan.new(), edit own, may_be_missing: true) fails io.Error {
+  expect ensure_saved(".", Plan.new(), edit own, needs_file: false) fails io.Error {
     reason: :not_file,
     ..,
   }
@@ -93,7 +93,7 @@ test "a plan that's already saved isn't written or synced at the end" {
   var own = OwnVersions.new(each(Plan.new(), Plan.sample()))
   io.save("plan.json", to_json(Plan.sample()))
   (Fs.syncs_before_failure, Fs.free_bytes) = (0, 0)
-  expect ensure_saved(".", Plan.sample(), edit own, may_be_missing: false) succeeds
+  expect ensure_saved(".", Plan.sample(), edit own, needs_file: true) succeeds
 }
 
 type Version = Int where 0 <= it <= 3
