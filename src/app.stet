@@ -4,8 +4,9 @@ import ./amounts { InvalidAmount }
 import ./export { LastExport }
 import ./field { Field }
 import ./mergers { Merger }
-import ./plan { Plan, Refusal, known_cost }
+import ./plan { Plan, known_cost }
 import ./proposals { Answer }
+import ./refusals { Refusal }
 import ./storage { OwnVersions }
 
 pub table Screen | key: Char | title: Str {

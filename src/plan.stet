@@ -2,11 +2,12 @@
 part proofs/deleting
 
 import json { Json }
-import unicode
 import ./amounts { Cost, Price, Volume }
 import ./catalog { Catalog, Kind, Part }
 import ./market { BuildNumber, Market, each_once, is_unticked }
+import ./name_rules { distinct_name, valid_name }
 import ./obstacles
+import ./refusals { Refusal }
 import ./sample
 import ./specification {
   Choice, Specification, all_accept, can_be_built, cheapest_common, exact_cost, has_blank,
@@ -42,23 +43,6 @@ pub spec fn is_in_new_build(market: Market, before: Plan, after: Plan) -> Bool {
 
 pub Plan is Json { is_saved = true }
 
-pub type Refusal =
-  | invalid_name
-  | name_taken(Text)
-  | required_language(name: Text, markets: Size)
-  | blocked(BuildNumber)
-
-pub fn Refusal.message(self) -> Text {
-  match self {
-    :invalid_name => "A name can't be blank, or have control characters."
-    :name_taken(name) => "The name {name} is already used."
-    :required_language(name, markets) => {
-      "Can't delete {name}: it's a required language in {markets.with_noun("market", "markets")}."
-    }
-    :blocked(build) => "Build {build} can't be approved while it has a blank or a conflict."
-  }
-}
-
 pub fn Plan.new() -> Plan {
   claim result.approvals.is_empty() and has_issued_numbers(result)
 
@@ -69,47 +53,6 @@ pub fn Plan.sample() -> Plan {
   claim result.approvals.is_empty() and has_issued_numbers(result)
 
   Plan { catalog: sample.prices, markets: sample.markets, next_build: sample.next_build }
-}
-
-// What every name in a plan has to meet, including one that an earlier version saved.
-fn valid_name(typed: Str, others: [Text]) -> Text {
-  name = unicode.trim(typed)
-  if name.is_empty() or name.chars.any(char => char.is_unsafe_to_print()) {
-    fail Refusal.invalid_name
-  }
-
-  key = unicode.name_key(name)
-  if others.first_where(other => unicode.name_key(other) == key) is some(taken) {
-    fail Refusal.name_taken(taken)
-  }
-
-  name
-}
-
-// Names that look alike have the same key. NFKC of the whole name would match too much, such as ②
-// with 2.
-fn likeness_key(name: Str) -> Text {
-  var seen = ""
-  for char in name.chars {
-    match char {
-      '\u{ad}' | '\u{200b}'..='\u{200f}' | '\u{2060}' | '\u{feff}' => {}        // invisible
-      '\u{3000}' | '\u{ff01}'..='\u{ff60}' => seen.add(unicode.nfkc("{char}"))  // full-width
-      else => seen.push_char(char)
-    }
-  }
-
-  unicode.name_key(seen)
-}
-
-// A name that's given now also has to look different from a blank, and from the others.
-fn distinct_name(typed: Str, others: [Text]) -> Text {
-  key = likeness_key(typed)
-  if key.is_empty() { fail Refusal.invalid_name }
-  if others.first_where(other => likeness_key(other) == key) is some(taken) {
-    fail Refusal.name_taken(taken)
-  }
-
-  valid_name(typed, others)
 }
 
 // A file may have been edited by hand. Returns the first thing in it that no edit here could cause.
