@@ -1,5 +1,5 @@
 // Everything that staff enter, and the changes that they can make to it.
-part proofs/deleting
+part plan/damage, plan/regrouping, proofs/deleting
 
 import json { Json }
 import ./amounts { Cost, Price, Volume }
@@ -53,40 +53,6 @@ pub fn Plan.sample() -> Plan {
   claim result.approvals.is_empty() and has_issued_numbers(result)
 
   Plan { catalog: sample.prices, markets: sample.markets, next_build: sample.next_build }
-}
-
-// A file may have been edited by hand. Returns the first thing in it that no edit here could cause.
-pub fn Plan.find_damage(self) -> Text? {
-  claim if result is none { has_issued_numbers(self) }
-
-  if find_bad_name(@markets.map(market => market.name)) is some(damage) { return damage }
-  for kind in Kind.all {
-    known = @catalog.parts.at(kind).map(part => part.name)
-    if find_bad_name(known) is some(damage) { return damage }
-    for market in @markets {
-      names = market.requirements.at(kind) else continue
-      if names.first_where(name => not known.has(name)) is some(name) {
-        return "{market.name} lists the {kind.name} {name}, which isn't in the catalog."
-      }
-    }
-  }
-
-  for number, _ in @approvals {
-    if number >= @next_build {
-      return "Build {number} has an approval, but isn't below next_build."
-    }
-  }
-
-  stray = try @markets.first_where(market => market.build >= @next_build)
-  "The build of {stray.name} isn't below next_build."
-}
-
-fn find_bad_name(names: [Text]) -> Text? {
-  for index, name in names {
-    _ = valid_name(name, names[..index]) catch refusal { return refusal.message() }
-  }
-
-  none
 }
 
 fn Plan.new_build(edit self) -> BuildNumber { replace(edit @next_build, @next_build + 1) }
@@ -217,66 +183,6 @@ pub fn Plan.split_off(edit self, index: Size) {
 
   build = @new_build()
   @assign(index, build)
-}
-
-// The markets of `builds` now have the number `kept`, and nothing else has changed.
-pub spec fn is_merged(before: Plan, after: Plan, builds: [BuildNumber], kept: BuildNumber) -> Bool {
-  identical(after, Plan { ..before, markets: after.markets })
-    and after.markets.size == before.markets.size
-    and every index, market in before.markets {
-      after.markets[index]
-        == if builds.has(market.build) { Market { ..market, build: kept } } else { market }
-    }
-}
-
-// The merged build takes the lowest of the numbers.
-pub fn Plan.merge(edit self, builds: [BuildNumber]) {
-  claim builds.min() is some(lowest) and is_merged(old self, self, builds, lowest)
-
-  kept = builds.min() else panic("a merger has builds")
-  for edit market in @markets {
-    if builds.has(market.build) { market.build = kept }
-  }
-}
-
-// Returns the number that each market would have, if each of these groups of positions were a
-// build. One that's made of whole builds takes the lowest of their numbers. The rest get new
-// numbers, in the order of their earliest markets.
-pub fn Plan.numbers_for(self, groups: [List<Size>]) -> List<BuildNumber> {
-  var numbers = @markets.map(market => market.build), unused = @next_build
-  for group in groups.sorted_by(positions => positions.sorted()) {
-    sources = each_once(group.map(index => @markets[index].build))
-    is_whole = @markets.count(market => sources.has(market.build)) == group.size
-    number = if is_whole { sources[0] } else { replace(edit unused, unused + 1) }
-    for index in group { numbers[index] = number }
-  }
-
-  numbers
-}
-
-// Each market has its number from `numbers`, and nothing else that staff entered has changed.
-pub spec fn is_regrouped(before: Plan, after: Plan, numbers: [BuildNumber]) -> Bool {
-  after.catalog == before.catalog
-    and identical(after.approvals, before.approvals)
-    and after.markets.size == before.markets.size
-    and numbers.size == before.markets.size
-    and every index, market in before.markets {
-      after.markets[index] == Market { ..market, build: numbers[index] }
-    }
-}
-
-pub fn Plan.regrouped(self, numbers: [BuildNumber]) -> Plan {
-  require numbers.size == @markets.size
-  claim is_regrouped(self, result, numbers) and result.next_build >= @next_build
-  claim if has_issued_numbers(self) { has_issued_numbers(result) }
-
-  var after = copy self
-  for index, number in numbers {
-    after.markets[index].build = number
-    after.next_build = max(after.next_build, number + 1)
-  }
-
-  after
 }
 
 pub table Status | title: Str {
