@@ -12,8 +12,8 @@ import ./storage { OwnVersions }
 pub table Screen | key: Char | title: Str {
   markets        | '1'       | "Markets"
   prices         | '2'       | "Prices"
-  pairs          | '3'       | "Sharing"
-  suggestions    | '4'       | "Mergers"
+  sharing        | '3'       | "Sharing"
+  mergers        | '4'       | "Mergers"
   best_plan      | '5'       | "Best plan"
 }
 

@@ -6,10 +6,10 @@ import ./plan { Build, known_cost }
 import ./screens/best_plan
 import ./screens/key_help { KeyHelp }
 import ./screens/markets
-import ./screens/pairs
+import ./screens/mergers
 import ./screens/prices
+import ./screens/sharing
 import ./screens/styles
-import ./screens/suggestions
 import ./screens/wording
 
 pub fn show(edit app: App) {
@@ -57,8 +57,8 @@ fn show_all(edit app: App) {
   ui.with_size((columns, rows) => match app.screen {
     :markets => markets.show(edit app, builds, rows)
     :prices => prices.show(edit app, columns)
-    :pairs => pairs.show(edit app, rows)
-    :suggestions => suggestions.show(edit app, builds, columns, rows)
+    :sharing => sharing.show(edit app, rows)
+    :mergers => mergers.show(edit app, builds, columns, rows)
     :best_plan => best_plan.show(edit app, builds, columns)
   })
 

@@ -1,7 +1,7 @@
 import ./catalog { Kind }
 import ./export { LastExport }
 import ./market { Market }
-import ./mergers
+import ./mergers as merger_search
 import ./obstacles
 import ./plan { Plan }
 import ./sample
@@ -91,7 +91,7 @@ test "on a tall screen, whatever is selected is named and explained in full" (
   other: SampleMarket,
 ) {
   var plan = with_long_names(padding)
-  expect_readable(plan, "4{down}", [mergers.suggest(plan)[1].together.describe()])
+  expect_readable(plan, "4{down}", [merger_search.suggest(plan)[1].together.describe()])
   expect_readable(plan, "2", plan.catalog.parts.plug.map(part => part.name))
 
   plan.assign(other, 1)

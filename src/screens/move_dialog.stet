@@ -4,15 +4,15 @@ import extra/tui { Run }
 import /src/amounts { cost_text }
 import /src/app { App }
 import /src/market { names_of }
+import /src/moves { Destination, Effect }
 import /src/plan { Plan }
-import /src/sharing { Destination, Effect }
 import ./key_help { KeyHelp }
 import ./styles
 
 pub fn show(edit app: App) {
   selected = app.move_choice else return
   market = app.market
-  destinations = sharing.destinations(app.plan, market)
+  destinations = moves.destinations(app.plan, market)
   KeyHelp.clear()  // Only the dialog's own keys work.
   ui.dialog("move", "Move {app.plan.markets[market].name} to", width: :fixed(74), () => {
     height: ui.Length = :fixed(min(destinations.size, 12))
@@ -20,7 +20,7 @@ pub fn show(edit app: App) {
       ui.row(gap: 1, style: styles.of_row(row == selected), () => {
         ui.label(title(app.plan, destinations[row]), width: :fill)
         ui.styled_text(
-          [forecast(sharing.effect_of_move(app.plan, market, destinations[row]))],
+          [forecast(moves.effect_of_move(app.plan, market, destinations[row]))],
           wraps: false,
         )
       })
@@ -29,7 +29,7 @@ pub fn show(edit app: App) {
     app.move_choice = chosen
 
     if key_help.is_pressed(:enter, help: "move") {
-      app.change((edit plan) => sharing.move(edit plan, market, destinations[chosen]))
+      app.change((edit plan) => moves.move(edit plan, market, destinations[chosen]))
       app.move_choice = none
     }
 

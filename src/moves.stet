@@ -1,4 +1,4 @@
-// What would happen if markets were put in one build.
+// Where a market can be moved, and what each move would do to the total.
 import ./amounts { Cost }
 import ./catalog { Kind }
 import ./market { BuildNumber }
