@@ -1,4 +1,4 @@
-// Finds builds that would cost less as one. A search proposes groups, and `appraise` decides.
+// Finds builds that would cost less as one. A search finds candidates, and `appraise` decides.
 part proofs/merging
 
 import ./amounts { Cost }
@@ -56,15 +56,15 @@ pub spec fn is_true_of(merger: Merger, plan: Plan) -> Bool {
 pub fn suggest(plan: Plan) -> List<Merger> {
   claim every merger in result { is_true_of(merger, plan) }
 
-  var found = proposals(plan).filter_map(builds => appraise(plan, builds))
+  var found = candidates(plan).filter_map(builds => appraise(plan, builds))
   found.sort_by(merger => -merger.saving())
   found
 }
 
-fn appraise(plan: Plan, proposed: [BuildNumber]) -> Merger? {
+fn appraise(plan: Plan, candidate: [BuildNumber]) -> Merger? {
   claim if result is some(merger) { is_true_of(merger, plan) }
 
-  builds = each_once(proposed)
+  builds = each_once(candidate)
   together = try specify(plan.catalog, plan.markets_in(builds))
   var apart = List<Specification>()
   for number in builds { apart.push(try plan.build(number).kettle) }
@@ -90,51 +90,51 @@ pub fn make(edit plan: Plan, merger: Merger) {
 }
 
 // One or more builds, and what they cost while they're separate.
-data Group { builds: List<BuildNumber>, markets: List<Market>, cost_apart: Cost }
+data BuildSet { builds: List<BuildNumber>, markets: List<Market>, cost_apart: Cost }
 
-fn proposals(plan: Plan) -> Set<List<BuildNumber>> {
-  singles = plan.builds().filter_map(build => Group {
+fn candidates(plan: Plan) -> Set<List<BuildNumber>> {
+  singles = plan.builds().filter_map(build => BuildSet {
     builds: [build.number],
     markets: build.markets,
     cost_apart: (try build.kettle).total_cost(),
   })
 
-  var proposed = Set<List<BuildNumber>>()
+  var found = Set<List<BuildNumber>>()
   for seed in singles {
-    var partners = List<(Cost, Group)>()
+    var partners = List<(Cost, BuildSet)>()
     for other in singles {
       if other.builds == seed.builds { continue }
       saving = saving_of(plan.catalog, seed, other) else continue
-      if saving > 0 { _ = proposed.add([seed.builds[0], other.builds[0]].sorted()) }
+      if saving > 0 { _ = found.add([seed.builds[0], other.builds[0]].sorted()) }
       partners.push((saving, other))
     }
 
     partners.sort_by(((saving, _)) => -saving)
-    if best_group(plan.catalog, seed, partners.map(((_, partner)) => partner)) is some(builds) {
-      _ = proposed.add(builds.sorted())
+    if best_set(plan.catalog, seed, partners.map(((_, partner)) => partner)) is some(builds) {
+      _ = found.add(builds.sorted())
     }
   }
 
-  proposed
+  found
 }
 
 // Adds the partners in turn, and returns the builds at the point where they saved the most. It goes
 // on through a loss, since three builds can pay for a dearer common part when no two of them can.
-fn best_group(catalog: Catalog, take group: Group, partners: [Group]) -> List<BuildNumber>? {
+fn best_set(catalog: Catalog, take joined: BuildSet, partners: [BuildSet]) -> List<BuildNumber>? {
   var best: List<BuildNumber>? = none, best_saving: Cost = 0
   for partner in partners {
-    saving = saving_of(catalog, group, partner) else continue
-    group.builds += partner.builds
-    group.markets += partner.markets
-    group.cost_apart += partner.cost_apart
-    if saving > best_saving { (best, best_saving) = (group.builds, saving) }
+    saving = saving_of(catalog, joined, partner) else continue
+    joined.builds += partner.builds
+    joined.markets += partner.markets
+    joined.cost_apart += partner.cost_apart
+    if saving > best_saving { (best, best_saving) = (joined.builds, saving) }
   }
 
   best
 }
 
 // This is negative for a loss, and none if the two have no specification together.
-fn saving_of(catalog: Catalog, first: Group, second: Group) -> Cost? {
+fn saving_of(catalog: Catalog, first: BuildSet, second: BuildSet) -> Cost? {
   together = try specify(catalog, first.markets + second.markets)
   first.cost_apart + second.cost_apart - together.total_cost()
 }

@@ -29,9 +29,9 @@ test "a build whose cost is unknown is in no suggestion" {
   expect summary(plan).is_empty() and summary(Plan.new()).is_empty()
 }
 
-test "a proposal can't make a saving out of a repeated build, or one that doesn't exist" {
-  proposed: List<BuildNumber> = each([4, 4], [4, 10], [4], [])
-  expect appraise(Plan.sample(), proposed) is none
+test "a candidate can't make a saving out of a repeated build, or one that doesn't exist" {
+  candidate: List<BuildNumber> = each([4, 4], [4, 10], [4], [])
+  expect appraise(Plan.sample(), candidate) is none
   expect appraise(Plan.sample(), [5, 4, 5]) == appraise(Plan.sample(), [4, 5])
 }
 

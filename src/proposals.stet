@@ -113,7 +113,7 @@ pub fn find(plan: Plan) -> Answer {
   claim result.plan == plan
 
   found = families.search(plan)
-  rows = found.groupings.filter_map(grouping => appraise(plan, plan.numbers_for(grouping.groups)))
+  rows = found.groupings.filter_map(grouping => appraise(plan, plan.numbers_for(grouping.builds)))
   Answer { plan, rows, is_exact: found.is_exact, unpriced: unpriced_parts(plan) }
 }
 

@@ -2,10 +2,11 @@
 import /src/amounts { Cost }
 import ./pricer { Group, Grouping, Needs, Pricer, cheapest_of }
 
-data Build { markets: Group, needs: Needs, cost: Cost }
+// Markets that would make one build, and what that would cost.
+data PricedGroup { markets: Group, needs: Needs, cost: Cost }
 
 // A grouping that's being improved.
-data Draft { builds: List<Build> }
+data Draft { builds: List<PricedGroup> }
 
 // Returns the cheapest grouping that it finds for each number of builds that it reaches. The
 // cheapest of them costs no more than any start, and no one move or merger makes it cheaper.
@@ -25,7 +26,7 @@ pub fn groupings(pricer: Pricer, starts: [List<Group>]) -> List<Grouping> {
 // Moves markets and merges builds for as long as either saves anything.
 fn settled(pricer: Pricer, groups: [Group]) -> Draft {
   var draft = Draft {
-    builds: groups.map(group => build_of(pricer, group) else panic("a start has no blocked build")),
+    builds: groups.map(group => priced(pricer, group) else panic("a start has no blocked build")),
   }
 
   loop {
@@ -55,9 +56,9 @@ fn count_down(pricer: Pricer, take draft: Draft, edit found: Map<Size, Grouping>
   }
 }
 
-fn build_of(pricer: Pricer, markets: Group) -> Build? {
+fn priced(pricer: Pricer, markets: Group) -> PricedGroup? {
   needs = pricer.needs_of(markets)
-  Build { markets, cost: try pricer.cost(needs), needs }
+  PricedGroup { markets, cost: try pricer.cost(needs), needs }
 }
 
 fn Draft.cost(self) -> Cost { @builds.sum(build => build.cost) }
@@ -76,7 +77,7 @@ fn Draft.best_host(self, pricer: Pricer, needs: Needs, own: Size) -> (Size, Cost
 
 fn Draft.add_to(edit self, pricer: Pricer, host: Size, markets: [Size]) {
   joined = @builds[host].markets + markets
-  @builds[host] = build_of(pricer, joined) else panic("best_host has priced this build")
+  @builds[host] = priced(pricer, joined) else panic("best_host has priced this build")
 }
 
 // This may cost more than before. It's none if no two builds can be merged.
@@ -121,12 +122,12 @@ fn Draft.move_if_cheaper(edit self, pricer: Pricer, market: Size, keeps_count: B
 
   // To move a market that's alone is to merge its build, which is tried separately.
   if staying.is_empty() { return }
-  rest = build_of(pricer, staying) else return
+  rest = priced(pricer, staying) else return
   saved = @builds[home].cost - rest.cost
   if @best_host(pricer, pricer.markets[market], home) is some((host, added)) and added < saved {
     @add_to(pricer, host, [market])
     @builds[home] = rest
-  } else if not keeps_count and build_of(pricer, [market]) is some(alone) and alone.cost < saved {
+  } else if not keeps_count and priced(pricer, [market]) is some(alone) and alone.cost < saved {
     @builds.push(alone)
     @builds[home] = rest
   }

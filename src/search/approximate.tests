@@ -17,7 +17,7 @@ test "it does without a build even when no two can be merged" {
   pricer = Pricer.new(plan.catalog, plan.markets[..6])
   (germany, france, britain, ireland) = (0, 2, 4, 5)
   groups: List<Group> = [[germany], [france, britain], [ireland]]
-  draft = Draft { builds: groups.filter_map(group => build_of(pricer, group)) }
+  draft = Draft { builds: groups.filter_map(group => priced(pricer, group)) }
   expect draft.with_best_merger(pricer) is none
 
   var found = Map<Size, Grouping>()

@@ -11,10 +11,12 @@ import ./pricer { Group, Grouping, Pricer, cheapest_of }
 // With more markets than this, taking the top merger again and again is too slow to wait for.
 const max_markets_to_merge = 60
 
+// As a Grouping, but each build has its markets' positions in the plan, and not in the Pricer.
+pub data PlanGrouping { builds: List<List<Size>>, cost: Cost }
+
 pub data Found {
-  // The cheapest, and then the cheapest for each smaller number of builds. Here a group has
-  // positions in the plan.
-  groupings: List<Grouping>,
+  // The cheapest, and then the cheapest for each smaller number of builds.
+  groupings: List<PlanGrouping>,
   is_exact: Bool,
 }
 
@@ -35,11 +37,13 @@ pub fn search(plan: Plan) -> Found {
   most_builds = cheapest_of(groupings).groups.size
   groupings.retain(grouping => grouping.groups.size <= most_builds)
   groupings.sort_by(grouping => -grouping.groups.size)
-  for edit grouping in groupings {
-    grouping.groups = grouping.groups.map(group => group.map(market => free[market]))
-  }
+  Found { groupings: groupings.map(grouping => in_plan(grouping, free)), is_exact }
+}
 
-  Found { groupings, is_exact }
+// `free` has the position in the plan of each of the Pricer's markets.
+fn in_plan(grouping: Grouping, free: [Size]) -> PlanGrouping {
+  builds = grouping.groups.map(group => group.map(market => free[market]))
+  PlanGrouping { builds, cost: grouping.cost }
 }
 
 fn families(pricer: Pricer) -> List<Group> {

@@ -3,8 +3,11 @@ import /src/model { Model }
 import /src/plan { known_cost }
 import /src/specification { specify }
 
+// Some markets, by their positions in the plan.
+type Positions = List<Size>
+
 // This is none if a group is blocked.
-fn cost_of(plan: Plan, groups: [Group]) -> Cost? {
+fn cost_of(plan: Plan, groups: [Positions]) -> Cost? {
   var total: Cost = 0
   for group in groups {
     if group.is_empty() { continue }
@@ -14,13 +17,13 @@ fn cost_of(plan: Plan, groups: [Group]) -> Cost? {
   total
 }
 
-fn expect_no_saving(plan: Plan, before: [Group], after: [Group]) {
+fn expect_no_saving(plan: Plan, before: [Positions], after: [Positions]) {
   if cost_of(plan, after) is some(cost) {
     expect cost_of(plan, before) is some(was) and was <= cost
   }
 }
 
-fn expect_no_better_step(plan: Plan, groups: [Group]) {
+fn expect_no_better_step(plan: Plan, groups: [Positions]) {
   for home in groups {
     for host in groups.filter(other => other != home) + [[]] {
       expect_no_saving(plan, [home, host], [home + host])
@@ -40,13 +43,13 @@ fn expect_sound_groupings(seed: u32) {
   found = search(plan)
   model = Model.of(plan.catalog, plan.markets)
   expect found.is_exact == (model.largest_family() <= 14)
-  expect_no_better_step(plan, found.groupings[0].groups)
+  expect_no_better_step(plan, found.groupings[0].builds)
   for index, grouping in found.groupings {
-    expect grouping.groups.flatten().sorted() == model.free_markets()
-    expect cost_of(plan, grouping.groups) == grouping.cost
+    expect grouping.builds.flatten().sorted() == model.free_markets()
+    expect cost_of(plan, grouping.builds) == grouping.cost
     if index == 0 { continue }
     expect grouping.cost > found.groupings[0].cost
-    expect grouping.groups.size < found.groupings[index - 1].groups.size
+    expect grouping.builds.size < found.groupings[index - 1].builds.size
   }
 }
 
@@ -102,11 +105,11 @@ test "a large family leaves an approved build out, though it's in the top merger
   var plan = fixtures.graded_markets(16)
   plan.approve(1)
   for grouping in search(plan).groupings {
-    expect grouping.groups.flatten().sorted() == List<Size>.filled_by(15, index => index + 1)
+    expect grouping.builds.flatten().sorted() == List<Size>.filled_by(15, index => index + 1)
   }
 }
 
 test "with no free markets, there's just the grouping of none" {
   expect search(Plan.new())
-    == Found { groupings: [Grouping { groups: [], cost: 0 }], is_exact: true }
+    == Found { groupings: [PlanGrouping { builds: [], cost: 0 }], is_exact: true }
 }
