@@ -19,6 +19,9 @@ pub table Screen | key: Char | title: Str {
 
 pub data Prompt { field: Field, typed: Text, error: Text = "" }
 
+// `move` asks where the selected market should go, and `row` is the destination that's selected.
+pub type Dialog = prompt(Prompt) | move(row: Size)
+
 // The search for the best plan, which runs in the background.
 pub type Search = pending | found(Frozen<Answer>) | failed(reason: Text)
 
@@ -46,9 +49,7 @@ pub type App {
   pub merger_row: Size = 0,
   pub proposal_row: Size = 0,
   pub price_row: Size = 0,
-  // The selected row of the dialog that moves a market, while that's open.
-  pub move_choice: Size? = none,
-  pub prompt: Prompt? = none,
+  pub dialog: Dialog? = none,
   // Esc has just come, and may be the first half of Alt-Esc.
   pub is_escape_pending: Bool = false,
   // This is shown until the next key.
@@ -157,19 +158,19 @@ pub fn App.set_last_export(edit self, take found: LastExport) {
 }
 
 pub fn App.ask(edit self, field: Field) {
-  @prompt = Prompt { field, typed: field.current_text(@plan) }
+  @dialog = :prompt(Prompt { field, typed: field.current_text(@plan) })
 }
 
 // What's refused stays in the prompt, to be corrected.
 pub fn App.submit(edit self) {
-  prompt = @prompt.take() else return
+  some(:prompt(prompt)) = @dialog.take() else panic("only a prompt can be submitted")
   @change((edit plan) => prompt.field.enter(edit plan, prompt.typed)) catch e {
     error: Text = match e {
       Refusal(refusal) => refusal.message()
       InvalidAmount(invalid) => invalid.message
     }
 
-    @prompt = Prompt { ..prompt, error }
+    @dialog = :prompt(Prompt { ..prompt, error })
     return
   }
 

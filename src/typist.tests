@@ -26,15 +26,15 @@ pub fn every_key() -> List<Text> {
 }
 
 // The keys that open each dialog, from the sample's first screen.
-pub table Dialog | keys: Str          | title: Str {
-  new_market     | "a"                | "Name of the new market"
-  market_name    | "r"                | "Rename the market"
-  volume         | "v5"               | "Kettles for Germany"
-  new_part       | "pJ"               | "Name of the new plug"
-  part_name      | "2\x1b[B\x1b[Br"   | "Rename the plug"
-  price          | "2\x1b[B\x1b[B\r5" | "Yuan per kettle for plug E/F"
-  setup_cost     | "2\r5"             | "Yuan to set up one build"
-  move           | "m"                | "Move Germany to"
+pub table SampleDialog | keys: Str          | title: Str {
+  new_market           | "a"                | "Name of the new market"
+  market_name          | "r"                | "Rename the market"
+  volume               | "v5"               | "Kettles for Germany"
+  new_part             | "pJ"               | "Name of the new plug"
+  part_name            | "2\x1b[B\x1b[Br"   | "Rename the plug"
+  price                | "2\x1b[B\x1b[B\r5" | "Yuan per kettle for plug E/F"
+  setup_cost           | "2\r5"             | "Yuan to set up one build"
+  move                 | "m"                | "Move Germany to"
 }
 
 // This isn't a key. It lets a second pass, and the search for the best plan finish.

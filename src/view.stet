@@ -1,4 +1,4 @@
-// What surrounds every screen: the tabs, the totals, the prompt and the keys that always work.
+// What surrounds every screen: the tabs, the totals, the open dialog and the keys that always work.
 import unicode
 import extra/term_ui as ui
 import ./app { App, Screen }
@@ -7,7 +7,9 @@ import ./screens/best_plan
 import ./screens/key_help { KeyHelp }
 import ./screens/markets
 import ./screens/mergers
+import ./screens/move_dialog
 import ./screens/prices
+import ./screens/prompt_dialog
 import ./screens/sharing
 import ./screens/styles
 import ./screens/wording
@@ -24,7 +26,8 @@ fn filter_keys(edit app: App) {
     if replace(edit app.is_escape_pending, false) { return true }
     match event {
       :key(:escape, :plain) => app.is_escape_pending = true
-      :key(:char('b' | 'd' | 'f') | :backspace, :alt) if app.prompt is not none => return false
+      :key(:char('b' | 'd' | 'f') | :backspace, :alt) if app.dialog is some(:prompt(_)) =>
+        return false
       :key(_, mods) if mods.has_alt => {}
       else => {
         app.notice.clear()
@@ -36,7 +39,7 @@ fn filter_keys(edit app: App) {
   })
 
   if app.is_escape_pending and ui.after("escape", 1ms) {
-    (app.is_escape_pending, app.prompt, app.move_choice, app.notice) = (false, none, none, "")
+    (app.is_escape_pending, app.dialog, app.notice) = (false, none, "")
   }
 }
 
@@ -62,12 +65,20 @@ fn show_all(edit app: App) {
     :best_plan => best_plan.show(edit app, builds, columns)
   })
 
-  if app.move_choice is none { common_keys(edit app) }
+  common_keys(edit app)
   if not app.notice.is_empty() { ui.text(app.notice, style: styles.heading) }
   if app.save_error is some(error) { ui.text("NOT SAVED: {error}", style: styles.bad) }
-  if app.prompt is not none { KeyHelp.clear() }  // A prompt names its own keys.
+  show_dialog(edit app)
   key_help.show()
-  prompt_dialog(edit app)
+}
+
+fn show_dialog(edit app: App) {
+  dialog = app.dialog else return
+  KeyHelp.clear()  // Only the dialog's own keys work.
+  match dialog {
+    :prompt(prompt) => prompt_dialog.show(edit app, prompt.field)
+    :move(row) => move_dialog.show(edit app, row)
+  }
 }
 
 fn common_keys(edit app: App) {
@@ -86,17 +97,4 @@ fn tabs(edit app: App) {
 
 fn totals(builds: [Build]) -> Text {
   wording.totals(builds.size, known_cost(builds), builds.count(build => build.kettle is none))
-}
-
-fn prompt_dialog(edit app: App) {
-  field = app.prompt?.field else return
-  title = field.title(app.plan)
-  ui.dialog(title, title, () => {
-    edit prompt = app.prompt else return
-    placeholder = if field.may_be_blank() { "Leave it blank if it's unknown" } else { "" }
-    is_submitted = ui.text_input("answer", edit prompt.typed, placeholder: placeholder)
-    if not prompt.error.is_empty() { ui.text(prompt.error, style: styles.bad) }
-    ui.label("Enter accepts, Esc cancels, Ctrl-U clears", style: styles.muted)
-    if is_submitted { app.submit() }
-  })
 }

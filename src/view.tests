@@ -6,7 +6,7 @@ import ./obstacles
 import ./plan { Plan }
 import ./sample
 import ./specification { specify }
-import ./typist { Dialog, alt, clear, down, on_sample, render, right, type_into }
+import ./typist { SampleDialog, alt, clear, down, on_sample, render, right, type_into }
 
 test "the total says how many builds it leaves out" {
   expect on_sample("").screen.contains("9 builds: ¥17,178,490.00 + 1 unknown")
@@ -130,7 +130,7 @@ test "a stale export shows on a small screen too, and takes no room from a faile
 }
 
 test "while a dialog is open, nothing but Enter changes the plan" (
-  dialog: Dialog,
+  dialog: SampleDialog,
   presses: [(u8, Bool); 20],
 ) {
   keys = typist.every_key()

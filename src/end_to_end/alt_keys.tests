@@ -2,7 +2,7 @@
 import server/scenarios { read_file }
 import /src/main { play }
 import /src/plan { Plan }
-import /src/typist { Dialog, alt, backspace, clear, down }
+import /src/typist { SampleDialog, alt, backspace, clear, down }
 import ./disk { export_file, plan_file, saved_plan }
 import ./user { open_sample, open_saved_sample, press, press_slowly, screen }
 
@@ -60,7 +60,7 @@ test "Alt keys aren't commands, and Esc alone still cancels" with scenarios {
 test "every Alt key leaves every dialog open, and the plan alone" with scenarios {
   play(() => {
     program = open_sample()
-    dialog = each(Dialog.all)
+    dialog = each(SampleDialog.all)
     press(program, dialog.keys, dialog.title)
     saved = read_file(plan_file)
     for key in typist.every_key() {

@@ -7,7 +7,6 @@ import /src/obstacles
 import /src/plan { Build, Plan }
 import ./detail_panel
 import ./key_help
-import ./move_dialog
 import ./sideways
 import ./styles
 import ./ticks { Column }
@@ -28,7 +27,6 @@ pub fn show(edit app: App, builds: [Build], rows: Size) {
   requirement_keys(edit app, columns[app.column])
   approval_key(edit app, build)
   market_keys(edit app)
-  move_dialog.show(edit app)
 }
 
 fn welcome(edit app: App) {
@@ -94,7 +92,7 @@ fn approval_key(edit app: App, build: Build) {
 fn market_keys(edit app: App) {
   market = app.market
   if app.plan.markets.size > 1 and key_help.is_pressed(:char('m'), help: "move to a build") {
-    app.move_choice = 0
+    app.dialog = :move(0)
   }
 
   if key_help.is_pressed(:char('v'), help: "volume") { app.ask(:volume(market)) }

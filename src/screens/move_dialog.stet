@@ -9,11 +9,9 @@ import /src/plan { Plan }
 import ./key_help { KeyHelp }
 import ./styles
 
-pub fn show(edit app: App) {
-  selected = app.move_choice else return
+pub fn show(edit app: App, selected: Size) {
   market = app.market
   destinations = moves.destinations(app.plan, market)
-  KeyHelp.clear()  // Only the dialog's own keys work.
   ui.dialog("move", "Move {app.plan.markets[market].name} to", width: :fixed(74), () => {
     height: ui.Length = :fixed(min(destinations.size, 12))
     chosen = ui.list("builds", destinations.size, selected, height: height, row => {
@@ -26,11 +24,11 @@ pub fn show(edit app: App) {
       })
     })
 
-    app.move_choice = chosen
+    app.dialog = :move(chosen)
 
     if key_help.is_pressed(:enter, help: "move") {
       app.change((edit plan) => moves.move(edit plan, market, destinations[chosen]))
-      app.move_choice = none
+      app.dialog = none
     }
 
     KeyHelp.add(:escape, "cancel")  // The view handles it, for every dialog.
