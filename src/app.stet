@@ -161,6 +161,9 @@ pub fn App.ask(edit self, field: Field) {
   @dialog = :prompt(Prompt { field, typed: field.current_text(@plan) })
 }
 
+// This is what Esc does, whether or not a dialog is open.
+pub fn App.cancel(edit self) { (@dialog, @notice) = (none, "") }
+
 // What's refused stays in the prompt, to be corrected.
 pub fn App.submit(edit self) {
   some(:prompt(prompt)) = @dialog.take() else panic("only a prompt can be submitted")

@@ -2,6 +2,7 @@
 import unicode
 import extra/term_ui as ui
 import ./app { App, Screen }
+import ./keyboard
 import ./plan { Build, known_cost }
 import ./screens/best_plan
 import ./screens/key_help { KeyHelp }
@@ -18,33 +19,8 @@ pub fn show(edit app: App) {
   with KeyHelp = key_help.Listed.new() { show_all(edit app) }
 }
 
-// Of the Alt keys, only those that edit a prompt's text reach the widgets.
-//
-// Alt-Esc arrives as Esc twice, so Esc cancels only once no key has turned out to come with it.
-fn filter_keys(edit app: App) {
-  ui.intercept_keys(event => {
-    if replace(edit app.is_escape_pending, false) { return true }
-    match event {
-      :key(:escape, :plain) => app.is_escape_pending = true
-      :key(:char('b' | 'd' | 'f') | :backspace, :alt) if app.dialog is some(:prompt(_)) =>
-        return false
-      :key(_, mods) if mods.has_alt => {}
-      else => {
-        app.notice.clear()
-        return false
-      }
-    }
-
-    true
-  })
-
-  if app.is_escape_pending and ui.after("escape", 1ms) {
-    (app.is_escape_pending, app.dialog, app.notice) = (false, none, "")
-  }
-}
-
 fn show_all(edit app: App) {
-  filter_keys(edit app)
+  keyboard.watch(edit app)
   builds = app.plan.builds()
 
   // The warning shares the tabs' row, so it can't push NOT SAVED off the screen or under a dialog.
