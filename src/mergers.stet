@@ -32,6 +32,7 @@ fn cost_of_all(kettles: [Specification]) -> Cost {
   total
 }
 
+// The plan has a build with this number, and this is its kettle.
 pub spec fn is_kettle_of(kettle: Specification, plan: Plan, number: BuildNumber) -> Bool {
   markets = plan.markets.filter(market => market.build == number)
   markets.size > 0 and specify(plan.catalog, markets) == kettle
@@ -44,7 +45,6 @@ pub spec fn is_true_of(merger: Merger, plan: Plan) -> Bool {
     and can_be_built(plan.catalog, markets)
     and is_kettle_for(merger.together, plan.catalog, markets)
     and merger.apart.size == merger.builds.size
-    and (every index, number in merger.builds { plan.build(number).kettle == merger.apart[index] })
     and (every index, number in merger.builds { is_kettle_of(merger.apart[index], plan, number) })
     and every market in plan.markets {
       if merger.builds.has(market.build) { specification.suits(merger.together, market) }

@@ -177,7 +177,10 @@ pub spec fn changes_only_approval(before: Plan, after: Plan, number: BuildNumber
 }
 
 pub fn Plan.approve(edit self, number: BuildNumber) {
+  // The exact claims below imply this one, but only through `can_be_built`. This is SPEC.md's own
+  // rule, so it would still catch an edit that let a blank into both that and `specify`.
   claim if any market in @markets { market.build == number and has_blank(market) } { fails }
+
   claim if fails { identical(self, old self) }
   claim fails == ((old self).build(number).kettle is none)
   claim if succeeds { @approvals.get(number) == (old self).build(number).kettle }

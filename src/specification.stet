@@ -126,7 +126,6 @@ pub fn specify(catalog: Catalog, markets: [Market]) -> Specification? {
     every market in markets { suits(kettle, market) }
   }
 
-  claim if any market in markets { has_blank(market) } { result is none }
   claim if result is some(kettle) { is_kettle_for(kettle, catalog, markets) }
   claim if result is some(kettle) { is_in_name_order(kettle.languages) }
   claim if result is some(kettle) {

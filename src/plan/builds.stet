@@ -49,10 +49,6 @@ pub fn Plan.build(self, number: BuildNumber) -> Build {
     if market.build == number and result.kettle is some(kettle) { suits(kettle, market) }
   }
 
-  claim every market in @markets {
-    if market.build == number and has_blank(market) { result.status is not :approved }
-  }
-
   claim (result.status is :approved)
     == (result.kettle is some(kettle) and @approvals.get(number) == kettle)
 
