@@ -52,6 +52,6 @@ These are the ones that neither SPEC.md nor README.md gives.
 
 ### Saving
 - The program refuses to open a damaged plan.json, including one with a build or an approval whose number hasn't been given out yet.
-- A failed save is tried again every two seconds. Somebody else's change may come from a backup, or from a second copy that got in because the folder or its .lock was replaced. The two plans aren't combined. A change of layout alone doesn't count, and a missing plan.json is written again.
-- However the program is stopped, short of a kill, it checks plan.json, even with nothing to save. It doesn't rewrite one that holds this plan, and a change that was undone still counts as a change. If the file holds another plan or can't be read, or its folder is gone, the last save has failed, even for a superseded copy or an empty plan. The error names the unsaved file, if one was written. A signal that comes during the last save is ignored.
+- A failed save is tried again every two seconds. Somebody else's change may come from a backup, or from a second copy that got in because the folder or its .lock was replaced. The two plans aren't combined. A change of layout alone doesn't count, and a missing plan.json is written again at the next save.
+- However the program is stopped, short of a kill, it checks plan.json, even with nothing to save. It doesn't rewrite one that holds this plan. It writes a missing one even if the run's only change was undone. If the file holds another plan or can't be read, or its folder is gone, the last save has failed, even for a superseded copy or an empty plan. The error names the unsaved file, if one was written. A signal that comes during the last save is ignored.
 - The names of unsaved files show at each start until the first key, or else the screen says that the folder can't be listed. The program never loads or removes those files.

@@ -1,5 +1,6 @@
-// A plain model of a plan, written from SPEC.md and NOTES.md. It uses none of the program's rules.
-// A tick refers to a part by an id, so it doesn't depend on the part's name or position.
+// A plain model of a plan, written from SPEC.md, README.md and NOTES.md. It uses none of the
+// program's rules. A tick refers to a part by an id, so it doesn't depend on the part's name or
+// position.
 import ./amounts { Cost, Price, Volume }
 import ./catalog { Catalog, Kind, Part }
 import ./market { BuildNumber, Market }
